@@ -1,0 +1,14 @@
+# Notes
+
+## Open questions
+- Several sets of entries may be equally small, as when two neighbors are swapped. Which one should be blamed? The spec speaks of items put too early, so a tie blames those.
+- The spec doesn't mention items that are left out. They're counted apart from the misplaced ones, and are drilled too.
+- Should progress be kept between runs? The spec doesn't ask for it, so nothing is saved.
+
+## Rules that must always hold
+1. Any order that meets my requirements is accepted, and no other order is.
+2. I'm never blamed for more entries than have to move. One item far too early is one mistake.
+3. The corrected order has every item once, meets every requirement, and moves only the entries that were blamed.
+4. A list is rejected for a circle exactly when no order could satisfy it, and the circle that I'm shown is made of my own requirements.
+5. The follow-up questions are about the items that I got wrong, and an answer that some valid order bears out is never marked wrong.
+6. A name that I type in full is never taken for another item.
