@@ -1,5 +1,6 @@
 // Slow, plain answers for small lists, found by trying every order.
-import ./precedence { Item, Requirement }
+import random
+import ./precedence { Item, Precedence, Requirement }
 
 pub const small_size = 5
 pub type SmallItem = Int where 0 <= it < small_size
@@ -35,4 +36,43 @@ pub fn is_before(order: [Item], first: Item, second: Item) -> Bool {
 
 pub fn valid_orders(requirements: [Requirement]) -> List<List<Item>> {
   small_orders.filter(order => requirements.all(each => is_before(order, each.first, each.second)))
+}
+
+// A small list with no circle, and an attempt at it that may leave items out.
+pub data Puzzle { precedence: Precedence, entries: List<Item> }
+
+pub fn Puzzle.new(seed: u64) -> Puzzle {
+  var rng = random.new(seed), items = List.filled_by(small_size, item => Item(item))
+  rng.shuffle(edit items)
+  density = rng.float()
+  var requirements = List<Requirement>()
+  for at, second in items {
+    for first in items[..at] {
+      if rng.chance(density) { requirements.push(Requirement { first, second }) }
+    }
+  }
+
+  rng.shuffle(edit items)
+  if rng.chance(0.4) { items.truncate(rng.below(small_size)) }
+  Puzzle { precedence: Precedence.new(small_size, requirements), entries: items }
+}
+
+// The fewest entries that have to move to reach one of `orders`.
+pub fn fewest_moves(orders: [List<Item>], entries: [Item]) -> Int {
+  var most_staying = 0
+  for order in orders {
+    // The longest run in this order that ends at each entry.
+    var longest = List.filled(entries.size, 1)
+    for at, entry in entries {
+      for earlier in 0..at {
+        if is_before(order, entries[earlier], entry) {
+          longest[at] = max(longest[at], longest[earlier] + 1)
+        }
+      }
+
+      most_staying = max(most_staying, longest[at])
+    }
+  }
+
+  entries.size - most_staying
 }
