@@ -1,0 +1,178 @@
+// Judges one attempt at a list: what went wrong with each item, and the nearest valid order.
+import ./blame { Selection, is_selection, leaves_alone }
+import ./precedence { Item, Placing, Precedence, satisfies }
+
+// `early` and `late` name the farthest entry that stays and that the item has to pass.
+pub type Fault = early(Item) | late(Item) | forgotten
+
+// `kept` is the entries that don't have to move.
+pub type Grade {
+  pub readonly entries: List<Item>,
+  pub readonly kept: List<Item>,
+  pub readonly corrected: List<Item>,
+}
+
+// Items of a list of that size, with none repeated.
+pub spec fn are_items(items: [Item], size: Int) -> Bool {
+  every j in 0..items.size {
+    items[j] < size and every i in 0..j { items[i] != items[j] }
+  }
+}
+
+spec fn has_no_clash(precedence: Precedence, order: [Item]) -> Bool {
+  every j in 0..order.size {
+    every i in 0..j { not precedence.must_precede(order[j], order[i]) }
+  }
+}
+
+// Every item appears once, and each stated requirement is met.
+pub spec fn is_valid_order(precedence: Precedence, order: [Item]) -> Bool {
+  order.size == precedence.size
+    and are_items(order, precedence.size)
+    and every stated in precedence.stated {
+      every j in 0..order.size {
+        every i in 0..=j { not (order[j] == stated.first and order[i] == stated.second) }
+      }
+    }
+}
+
+pub fn Grade.new(precedence: Precedence, entries: [Item]) -> Grade {
+  require every j in 0..entries.size {
+    entries[j] < precedence.size and every i in 0..j { entries[i] != entries[j] }
+  }
+
+  claim result.entries == entries
+  claim result.is_perfect() == is_valid_order(precedence, entries)
+  claim is_valid_order(precedence, result.corrected)
+
+  // The entries that aren't blamed are in the same order before and after.
+  claim entries.filter(item => result.kept.has(item)) == result.kept
+  claim result.corrected.filter(item => result.kept.has(item)) == result.kept
+
+  // No valid order can be reached by moving fewer entries.
+  claim every placing: Placing {
+    every other: Selection {
+      if satisfies(placing, precedence.size, precedence.stated)
+          and leaves_alone(placing, entries, other.positions) {
+        result.misplaced_count() <= entries.size - other.positions.size
+      }
+    }
+  }
+
+  positions = blame.staying(precedence, entries)
+  kept = positions.map(at => entries[at])
+  proof selecting_is_filtering(entries, precedence.size, positions, kept, entries.size, kept.size)
+  prove if kept.size == entries.size { kept == entries }
+  proof pigeonhole_in_range(entries, item => item, 0, precedence.size)
+  prove if is_valid_order(precedence, entries) { kept.size == entries.size } by {
+    spec placing = placing_of(entries)
+    spec everything = Selection { positions: List.filled_by(entries.size, at => Size(at)) }
+    prove satisfies(placing, precedence.size, precedence.stated)
+    prove leaves_alone(placing, entries, everything.positions)
+  }
+
+  Grade { entries, kept, corrected: complete(precedence, entries, kept) }
+}
+
+pub fn Grade.misplaced_count(self) -> Int { @entries.size - @kept.size }
+pub fn Grade.forgotten_count(self) -> Int { @corrected.size - @entries.size }
+pub fn Grade.is_perfect(self) -> Bool { @kept.size == @corrected.size }
+
+// The items that were misplaced or forgotten, in their corrected order.
+pub fn Grade.troublesome(self) -> List<Item> { @corrected.filter(item => not @kept.has(item)) }
+
+pub fn Grade.fault(self, precedence: Precedence, item: Item) -> Fault? {
+  find_fault(precedence, @entries, @kept, item)
+}
+
+fn find_fault(precedence: Precedence, entries: [Item], kept: [Item], item: Item) -> Fault? {
+  at = entries.find(item) else return :forgotten
+  if kept.last_where(other => precedence.must_precede(other, item)) is some(other)
+      and entries[at..].has(other) {
+    return :early(other)
+  }
+
+  if kept.first_where(other => precedence.must_precede(item, other)) is some(other)
+      and entries[..at].has(other) {
+    return :late(other)
+  }
+
+  none
+}
+
+// Fits each of the other items in among those that are kept.
+fn complete(precedence: Precedence, entries: [Item], kept: [Item]) -> List<Item> {
+  proved require are_items(kept, precedence.size), has_no_clash(precedence, kept)
+  claim are_items(result, precedence.size) and has_no_clash(precedence, result)
+  claim result.size == precedence.size
+  claim result.filter(item => kept.has(item)) == kept
+
+  var order = copy kept
+  for item in 0..precedence.size {
+    invariant are_items(order, precedence.size) and has_no_clash(precedence, order)
+    invariant every done in 0..item { order.has(done) }
+    invariant every each in kept { order.has(each) }
+    invariant order.filter(each => kept.has(each)) == kept
+
+    if order.has(item) { continue }
+    was_early = find_fault(precedence, entries, kept, item) is some(:early(_))
+    fit_in(precedence, edit order, item, was_early)
+  }
+
+  proof pigeonhole_in_range(order, item => item, 0, precedence.size)
+  proof pigeonhole(range_list(0, precedence.size), item => item, order.map(item => Int(item)))
+  order
+}
+
+// An item that came too early takes the first place that it can, and any other takes the last, so
+// that neither goes farther than it has to.
+fn fit_in(precedence: Precedence, edit order: List<Item>, item: Item, was_early: Bool) {
+  proved require are_items(order, precedence.size), has_no_clash(precedence, order)
+  proved require item < precedence.size, not order.has(item)
+  claim are_items(order, precedence.size) and has_no_clash(precedence, order)
+  claim any at in 0..order.size { order == (old order)[..at] + [item] + (old order)[at..] }
+
+  first = if order.find_last_where(other => precedence.must_precede(other, item)) is some(at) {
+    at + 1
+  } else {
+    0
+  }
+
+  last = order.find_where(other => precedence.must_precede(item, other)) else order.size
+  prove first <= last
+  order.insert(if was_early { first } else { last }, item)
+}
+
+fn placing_of(order: [Item]) -> Placing {
+  Placing { places: List.filled_by(order.size, item => Int(order.find(item) else 0)) }
+}
+
+// By induction on `done`, where the first `done` entries include `found` of those selected.
+proof fn selecting_is_filtering(
+  entries: [Item],
+  size: Int,
+  positions: [Size],
+  kept: [Item],
+  done: Int,
+  found: Int,
+) {
+  require are_items(entries, size), is_selection(positions, entries.size)
+  require kept.size == positions.size, every i in 0..kept.size { kept[i] == entries[positions[i]] }
+  require 0 <= done <= entries.size, 0 <= found <= kept.size
+  require every i in 0..kept.size { (positions[i] < done) == (i < found) }
+  claim entries[..done].filter(item => kept.has(item)) == kept[..found]
+  decreases done
+
+  if done > 0 {
+    is_kept = found > 0 and positions[found - 1] == done - 1
+    prove kept.has(entries[done - 1]) == is_kept
+    selecting_is_filtering(
+      entries,
+      size,
+      positions,
+      kept,
+      done - 1,
+      if is_kept { found - 1 } else { found },
+    )
+  }
+}

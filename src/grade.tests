@@ -1,0 +1,34 @@
+import ./models { Puzzle, chain, requirements_of, valid_orders }
+
+test "each fault says which entry the item has to pass" {
+  precedence = Precedence.new(7, chain(7))
+  grade = Grade(precedence, [5, 1, 2, 3, 6, 0])
+  expect grade.corrected == [0, 1, 2, 3, 4, 5, 6]
+  expect grade.misplaced_count() == 2 and grade.forgotten_count() == 1
+  expect grade.fault(precedence, 5) == :early(3)
+  expect grade.fault(precedence, 0) == :late(1)
+  expect grade.fault(precedence, 4) == :forgotten
+  expect grade.fault(precedence, 2) is none
+}
+
+test "an item moves no farther than it has to" {
+  precedence = Precedence.new(5, requirements_of([(0, 2), (1, 2)]))
+  expect Grade(precedence, [2, 1, 0, 4, 3]).corrected == [1, 0, 2, 4, 3]
+}
+
+test "with no entries, everything is forgotten and nothing is misplaced" {
+  grade = Grade(Precedence.new(3, chain(3)), [])
+  expect grade.misplaced_count() == 0 and grade.troublesome() == [0, 1, 2]
+}
+
+test "it agrees with trying every order" (seed: u64) {
+  Puzzle { precedence, entries } = Puzzle(seed)
+  orders = valid_orders(precedence.stated)
+  grade = Grade(precedence, entries)
+  expect grade.is_perfect() == orders.has(entries)
+  expect orders.has(grade.corrected)
+  expect Grade(precedence, grade.corrected).is_perfect()
+  for item in 0..precedence.size {
+    expect grade.troublesome().has(item) == (grade.fault(precedence, item) is not none)
+  }
+}
