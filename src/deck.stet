@@ -1,0 +1,96 @@
+// A list to practice, and the format of its file, which README.md describes.
+import unicode
+import ./names
+import ./precedence { Circle, Item, Precedence, Requirement }
+
+pub data Deck { title: Text, names: List<Text>, precedence: Precedence }
+  where 0 < names.size == precedence.size
+
+// `line` is the one that says that this item comes before the next in the circle.
+pub data Link { name: Text, line: Int }
+
+pub type Problem = no_items | missing_item(line: Int) | circle(List<Link>)
+
+pub fn Problem.explain(self) -> Text {
+  match self {
+    :no_items => "it has no items"
+    :missing_item(line) => "line {line}: each -> and | needs an item on both sides"
+    :circle(links) => "its requirements form a circle, so no order can meet them\n\n{draw(links)}"
+  }
+}
+
+fn draw(links: [Link]) -> Text {
+  var drawing = ""
+  for at, link in links {
+    margin = if at == 0 { "╭─>" } else { "│  " }
+    drawing.add("  {margin} {link.name}\n  │    │ must come before (line {link.line})\n")
+  }
+
+  drawing + "  ╰────╯"
+}
+
+// What has been read so far. `lines` has the line that first stated each requirement.
+type Draft {
+  names: List<Text> = [],
+  items_by_key: Map<Text, Item> = Map(),
+  lines: Map<Requirement, Int> = Map(),
+  last_group: List<Item> = [],
+}
+
+pub fn parse(text: Str, default_title: Str) -> Deck {
+  var draft = Draft {}, title = default_title
+  for index, untrimmed in text.trim_prefix("\u{feff}").lines() {
+    line = unicode.trim(untrimmed)
+    if line.is_empty() or line.starts_with("#") { continue }
+    if line.cut(':') is (word, some(rest)) and word.equals_no_case_ascii("title") {
+      if not rest.is_blank() { title = unicode.trim(rest) }
+    } else {
+      draft.add_line(line.replace("→", "->"), index + 1)
+    }
+  }
+
+  if draft.names.is_empty() { fail Problem.no_items }
+  precedence = Precedence.new(draft.names.size, draft.lines.keys()) catch circle {
+    fail Problem.circle(draft.links(circle))
+  }
+
+  Deck { title, names: draft.names, precedence }
+}
+
+fn Draft.add_line(edit self, text: Str, line: Int) {
+  // A leading arrow carries on from the line above.
+  if not text.starts_with("->") {
+    @last_group.clear()
+  } else if @last_group.is_empty() {
+    fail Problem.missing_item(line)
+  }
+
+  for part in text.trim_prefix("->").split_text("->") {
+    var group = List<Item>()
+    for name in part.split('|') { group.push(@item_named(name, line)) }
+    for first in @last_group {
+      for second in group {
+        _ = @lines.get_or_insert(Requirement { first, second }, line)
+      }
+    }
+
+    @last_group = group
+  }
+}
+
+// Adds the item if it's new.
+fn Draft.item_named(edit self, written: Str, line: Int) -> Item {
+  name = unicode.words(written).join(" ")
+  if name.is_empty() { fail Problem.missing_item(line) }
+  item = @items_by_key.get_or_insert(names.key(name), @names.size)
+  if item == @names.size { @names.push(name) }
+  item
+}
+
+fn Draft.links(self, circle: Circle) -> List<Link> {
+  List.filled_by(circle.items.size, at => {
+    (first, second) = (circle.items[at], circle.items[(at + 1) % circle.items.size])
+    line = @lines.get(Requirement { first, second }) else panic("a circle's steps were stated")
+    Link { name: @names[first], line }
+  })
+}
