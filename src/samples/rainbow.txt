@@ -1,0 +1,3 @@
+title: Colors of the rainbow, from the outside in
+
+Red -> Orange -> Yellow -> Green -> Blue -> Indigo -> Violet
