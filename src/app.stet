@@ -2,16 +2,21 @@
 // terminal.
 import ./deck { Deck }
 import ./grade { Grade }
+import ./names
 import ./precedence { Item }
 
-// `study` holds one valid order.
-pub type Screen = menu | study(List<Item>)
+pub type Screen = menu | study(order: List<Item>) | recite(entries: List<Item>) | review(Grade)
+
+// Why what was typed wasn't taken. None of these counts as a mistake.
+pub type Refusal = unknown | ambiguous | repeated(Item)
 
 // The decks are frozen because the event loop copies the whole App at each key.
 pub type App {
   pub readonly decks: List<Frozen<Deck>>,
   pub readonly selected: Size = 0,
   pub readonly screen: Screen = :menu,
+  pub typed: Text = "",
+  pub readonly refusal: Refusal? = none,
 } where selected < decks.size
 
 pub fn App.new(decks: [Deck]) -> App {
@@ -28,6 +33,57 @@ pub fn App.select(edit self, position: Size) {
   @selected = position
 }
 
-pub fn App.show_menu(edit self) { @screen = :menu }
+pub fn App.show_menu(edit self) { @go_to(:menu) }
 
-pub fn App.study(edit self) { @screen = :study(Grade(@deck().precedence, []).corrected) }
+pub fn App.study(edit self) { @go_to(:study(Grade(@deck().precedence, []).corrected)) }
+
+pub fn App.recite(edit self) { @go_to(:recite([])) }
+
+// Adds what's typed to the entries, and grades them once every item is there.
+pub fn App.add_entry(edit self) {
+  item = @typed_item() else return
+  size = @deck().names.size
+  :recite(entries) = edit @screen else return
+  if entries.has(item) {
+    @refusal = :repeated(item)
+    return
+  }
+
+  entries.push(item)
+  @typed.clear()
+  if entries.size == size { @check_entries() }
+}
+
+pub fn App.take_back(edit self) {
+  if edit @screen is :recite(entries) { _ = entries.pop() }
+  @refusal = none
+}
+
+// Grades the entries before they're all there. One that's still being typed counts too.
+pub fn App.stop_early(edit self) {
+  @add_entry()
+  if @refusal is none { @check_entries() }
+}
+
+fn App.check_entries(edit self) {
+  if @screen is :recite(entries) { @go_to(:review(Grade(@deck().precedence, entries))) }
+}
+
+// Returns the item that's typed. If there's text that doesn't name one, it sets the refusal.
+fn App.typed_item(edit self) -> Item? {
+  @refusal = none
+  if @typed.is_blank() { return none }
+  match names.find(@deck().names, @typed) {
+    :one(item) => return item
+    :several => @refusal = :ambiguous
+    :nothing => @refusal = :unknown
+  }
+
+  none
+}
+
+fn App.go_to(edit self, take screen: Screen) {
+  @screen = screen
+  @typed.clear()
+  @refusal = none
+}

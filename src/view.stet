@@ -3,10 +3,13 @@ import extra/term_ui as ui
 import extra/tui { Run, Style }
 import ./app { App }
 import ./deck { Deck }
+import ./grade { Fault, Grade }
 import ./precedence { Item }
 
 const heading = Style { bold: true }
 const muted = Style { dim: true }
+const good = Style { color: :green, bold: true }
+const warning = Style { color: :yellow, bold: true }
 
 // This runs several times for each key or timer, so the state changes only inside handlers.
 pub fn show(edit app: App) {
@@ -14,6 +17,8 @@ pub fn show(edit app: App) {
   ui.panel(title, height: :fill, gap: 1, padding: (2, 1), () => match app.screen {
     :menu => show_menu(edit app)
     :study(order) => show_study(edit app, order)
+    :recite(entries) => show_recital(edit app, entries)
+    :review(grade) => show_review(edit app, grade)
   })
 
   if app.screen is not :menu and ui.is_pressed(:escape, help: "lists") { app.show_menu() }
@@ -33,6 +38,7 @@ fn show_menu(edit app: App) {
   })
 
   app.select(selected)
+  if ui.is_pressed(:enter, help: "say them") { app.recite() }
   if ui.is_pressed(:char('s'), help: "study") { app.study() }
   if ui.is_pressed(:char('q'), help: "quit") { ui.quit() }
 }
@@ -55,12 +61,81 @@ fn show_study(edit app: App, order: [Item]) {
     note = if is_only_order { "" } else { requirements_note(deck.value, order[at]) }
     numbered(at, order.size, deck.names[order[at]], note)
   })
+
+  if ui.is_pressed(:enter, help: "say them") { app.recite() }
 }
 
 fn requirements_note(deck: Deck, item: Item) -> Text {
   earlier =
     deck.precedence.stated.filter(each => each.second == item).map(each => deck.names[each.first])
   if earlier.is_empty() { "" } else { "after {earlier.join(", ")}" }
+}
+
+fn show_recital(edit app: App, entries: [Item]) {
+  deck = app.deck()
+  ui.label("Say them in order: item {entries.size + 1} of {deck.names.size}", style: heading)
+  ui.scroll_list("entries", entries.size, follows_end: true, takes_focus: false, at => {
+    numbered(at, deck.names.size, deck.names[entries[at]])
+  })
+
+  if prompt(edit app) { app.add_entry() }
+  if ui.is_pressed(:up, help: "take one back") { app.take_back() }
+  if ui.is_pressed(:tab, help: "that's all I know") { app.stop_early() }
+}
+
+// Returns true when Enter is pressed.
+fn prompt(edit app: App) -> Bool {
+  complaint = match app.refusal {
+    none => ""
+    some(:unknown) => "That isn't on this list."
+    some(:ambiguous) => "That fits more than one item. Type more of its name."
+    some(:repeated(item)) => "You've already said {app.deck().names[item]}."
+  }
+
+  var is_entered = false
+  ui.column(() => {
+    ui.label(complaint, style: warning)
+    ui.row(gap: 1, () => {
+      ui.label(">", style: heading)
+      is_entered =
+        ui.text_input("item", edit app.typed, placeholder: "a name, or a word of it, and Enter")
+    })
+  })
+
+  is_entered
+}
+
+fn show_review(edit app: App, grade: Grade) {
+  deck = app.deck()
+  ui.text(summary(grade), style: if grade.is_perfect() { good } else { heading })
+  ui.scroll_list("lineup", grade.corrected.size, at => {
+    item = grade.corrected[at]
+    note = if grade.fault(deck.precedence, item) is some(fault) {
+      explain(deck.value, fault)
+    } else {
+      ""
+    }
+
+    numbered(at, grade.corrected.size, deck.names[item], note)
+  })
+
+  if ui.is_pressed(:enter, help: "say them again") { app.recite() }
+}
+
+fn summary(grade: Grade) -> Text {
+  if grade.is_perfect() { return "All in order!" }
+  var parts: List<Text> = ["{grade.kept.size} in order"]
+  if grade.misplaced_count() > 0 { parts.push("{grade.misplaced_count()} misplaced") }
+  if grade.forgotten_count() > 0 { parts.push("{grade.forgotten_count()} left out") }
+  parts.join(", ")
+}
+
+fn explain(deck: Deck, fault: Fault) -> Text {
+  match fault {
+    :early(other) => "too early: it comes after {deck.names[other]}"
+    :late(other) => "too late: it comes before {deck.names[other]}"
+    :forgotten => "left out"
+  }
 }
 
 fn numbered(at: Size, count: Size, name: Str, note: Str = "") {

@@ -1,11 +1,13 @@
 // A Session runs the view with no terminal.
 import ./samples
 
+const up = "\x1b[A"
 const down = "\x1b[B"
 const escape = "\x1b"
 
 // The menu starts on the planets.
 const to_shop = "{down}{down}"
+const neptune_first = "\rneptune\rmercury\rvenus\rearth\rmars\rjupiter\rsaturn\ruranus\r"
 
 type Player { app: App, session: ui.Session }
 
@@ -39,4 +41,46 @@ test "studying a list with several orders shows its requirements" {
   screen = player.press("{to_shop}s")
   expect screen.contains("one right order")
   expect screen.contains("Start the coffee  after Turn off the alarm")
+}
+
+test "reciting shows only what has been said" {
+  var player = Player()
+  screen = player.press("s\rmercry\r")
+  expect screen.contains("1  Mercury") and screen.contains("item 2 of 8")
+  expect not screen.contains("Venus")
+}
+
+test "different valid orders are accepted" {
+  var player = Player()
+  middle = each("lights\rtill\rsweep\rcoffee", "coffee\rlights\rsweep\rtill")
+  expect player.press("{to_shop}\rdoor\ralarm\r{middle}\rsign\r").contains("All in order!")
+}
+
+test "one planet far too early is one mistake" {
+  var player = Player()
+  screen = player.press(neptune_first)
+  expect screen.contains("7 in order, 1 misplaced")
+  expect screen.contains("too early: it comes after Uranus")
+}
+
+test "an entry that can't be taken is explained, and isn't counted" {
+  (typed, complaint) = each(
+    ("window", "isn't on this list"),
+    ("the", "more than one item"),
+    ("unlock", "already said Unlock the door"),
+  )
+  var player = Player()
+  screen = player.press("{to_shop}\rdoor\r\r{typed}" + each("\r", "\t"))
+  expect screen.contains(complaint) and screen.contains("item 2 of 7")
+}
+
+test "Up takes back the last entry" {
+  var player = Player()
+  player.press("\r{up}mercury\rmars\r{up}venus\r")
+  expect player.app.screen is :recite([0, 1])
+}
+
+test "Tab stops early, and counts the entry that's being typed" {
+  var player = Player()
+  expect player.press("\rmercury\rearth\t").contains("2 in order, 6 left out")
 }
