@@ -2,10 +2,15 @@
 // terminal.
 import ./deck { Deck }
 import ./grade { Grade }
+import ./lineup { Lineup }
 import ./names
 import ./precedence { Item }
 
-pub type Screen = menu | study(order: List<Item>) | recite(entries: List<Item>) | review(Grade)
+pub type Screen =
+  | menu
+  | study(order: List<Item>)
+  | recite(entries: List<Item>)
+  | review(Grade, Lineup)
 
 // Why what was typed wasn't taken. None of these counts as a mistake.
 pub type Refusal = unknown | ambiguous | repeated(Item)
@@ -66,7 +71,16 @@ pub fn App.stop_early(edit self) {
 }
 
 fn App.check_entries(edit self) {
-  if @screen is :recite(entries) { @go_to(:review(Grade(@deck().precedence, entries))) }
+  if @screen is :recite(entries) { @review(Grade(@deck().precedence, entries)) }
+}
+
+// Plays the grade's animation from its start.
+pub fn App.review(edit self, grade: Grade) {
+  @go_to(:review(grade, Lineup(@deck().precedence, grade)))
+}
+
+pub fn App.animate(edit self, step: fn(edit Lineup)) {
+  if edit @screen is :review(_, lineup) { step(edit lineup) }
 }
 
 // Returns the item that's typed. If there's text that doesn't name one, it sets the refusal.

@@ -4,7 +4,10 @@ import extra/tui { Run, Style }
 import ./app { App }
 import ./deck { Deck }
 import ./grade { Fault, Grade }
+import ./lineup { Lineup, Row }
 import ./precedence { Item }
+
+const tick = 70ms
 
 const heading = Style { bold: true }
 const muted = Style { dim: true }
@@ -18,7 +21,7 @@ pub fn show(edit app: App) {
     :menu => show_menu(edit app)
     :study(order) => show_study(edit app, order)
     :recite(entries) => show_recital(edit app, entries)
-    :review(grade) => show_review(edit app, grade)
+    :review(grade, lineup) => show_review(edit app, grade, lineup)
   })
 
   if app.screen is not :menu and ui.is_pressed(:escape, help: "lists") { app.show_menu() }
@@ -105,21 +108,41 @@ fn prompt(edit app: App) -> Bool {
   is_entered
 }
 
-fn show_review(edit app: App, grade: Grade) {
+fn show_review(edit app: App, grade: Grade, lineup: Lineup) {
   deck = app.deck()
   ui.text(summary(grade), style: if grade.is_perfect() { good } else { heading })
-  ui.scroll_list("lineup", grade.corrected.size, at => {
-    item = grade.corrected[at]
-    note = if grade.fault(deck.precedence, item) is some(fault) {
-      explain(deck.value, fault)
-    } else {
-      ""
+  ui.scroll_list("lineup", lineup.rows.size, at => show_row(deck.value, at, lineup.rows[at]))
+  if lineup.is_moving() and ui.every("tick", tick) {
+    app.animate((edit moving) => {
+      moving.tick()
+      if moving.focus() is some(at) { ui.scroll_to("lineup", at) }
+    })
+  }
+
+  match lineup.phase {
+    :stepping_out | :walking(_) => if ui.is_pressed(:enter, help: "skip") {
+      app.animate((edit moving) => moving.skip())
     }
+    :waiting => if ui.is_pressed(:enter, help: "put them in place") {
+      app.animate((edit waiting) => waiting.send_next())
+    }
+    :settled => if ui.is_pressed(:enter, help: "say them again") { app.recite() }
+  }
 
-    numbered(at, grade.corrected.size, deck.names[item], note)
-  })
+  if not grade.is_perfect() and ui.is_pressed(:char('r'), help: "replay") { app.review(grade) }
+}
 
-  if ui.is_pressed(:enter, help: "say them again") { app.recite() }
+fn show_row(deck: Deck, at: Size, row: Row) {
+  name = deck.names[row.item]
+  fault = row.fault else return numbered(at, deck.names.size, "│ {name}")
+  (mark, style) = look(fault)
+  numbered(at, deck.names.size, "{mark} {name}", explain(deck, fault), style, row.indent)
+}
+
+table look(fault: Fault) -> (Str, Style) {
+  :early(_)  => ("↓", warning)
+  :late(_)   => ("↑", warning)
+  :forgotten => ("+", Style { color: :magenta, bold: true })
 }
 
 fn summary(grade: Grade) -> Text {
@@ -138,9 +161,19 @@ fn explain(deck: Deck, fault: Fault) -> Text {
   }
 }
 
-fn numbered(at: Size, count: Size, name: Str, note: Str = "") {
-  ui.row(gap: 2, () => {
+fn numbered(
+  at: Size,
+  count: Size,
+  name: Str,
+  note: Str = "",
+  style: Style = Style {},
+  indent: Size = 0,
+) {
+  ui.row(gap: 2 + indent, () => {
     ui.label("{at + 1}".pad_start("{count}".size), style: muted)
-    ui.styled_text([Run { text: name }, Run { text: "  {note}", style: muted }], width: :fill)
+    ui.styled_text(
+      [Run { text: name, style }, Run { text: "  {note}", style: muted }],
+      width: :fill,
+    )
   })
 }

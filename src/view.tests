@@ -22,6 +22,15 @@ fn Player.press(edit self, keys: Str) -> ignorable Text {
   @session.render((edit provider) => with ui.View = edit provider { show(edit app) }).text()
 }
 
+fn Player.wait(edit self, ticks: Int) -> ignorable Text {
+  for _ in 0..ticks {
+    @session.advance(tick)
+    @press("")
+  }
+
+  @press("")
+}
+
 test "the menu names the lists without giving their items away" {
   var player = Player()
   screen = player.press("")
@@ -83,4 +92,29 @@ test "Up takes back the last entry" {
 test "Tab stops early, and counts the entry that's being typed" {
   var player = Player()
   expect player.press("\rmercury\rearth\t").contains("2 in order, 6 left out")
+}
+
+test "a misplaced entry steps out, waits, walks to its place and steps in" {
+  var player = Player()
+  expect player.press(neptune_first).contains("1  ↓ Neptune")
+  expect player.wait(2).contains("1    ↓ Neptune")
+  screen = player.wait(50)
+  expect screen.contains("1        ↓ Neptune") and screen.contains("2  │ Mercury")
+  player.press("\r")
+  expect player.wait(3).contains("4        ↓ Neptune")
+  settled = player.wait(50)
+  expect settled.contains("8  ↓ Neptune") and settled.contains("1  │ Mercury")
+  expect player.session.next_timeout() is none
+  expect player.press("r").contains("1  ↓ Neptune")
+}
+
+test "Enter skips the animation" {
+  var player = Player()
+  expect player.press("{neptune_first}\r\r\r").contains("8  ↓ Neptune")
+}
+
+test "a short screen follows the item that's walking" {
+  var player = Player((80, 10))
+  player.press("{neptune_first}\r\r")
+  for _ in 0..15 { expect player.wait(1).contains("↓ Neptune") }
 }
