@@ -1,6 +1,7 @@
 // Where the user is in a session, and what they can do from there. It knows nothing of the
 // terminal.
 import ./deck { Deck }
+import ./drill { Drill, cards }
 import ./grade { Grade }
 import ./lineup { Lineup }
 import ./names
@@ -11,6 +12,7 @@ pub type Screen =
   | study(order: List<Item>)
   | recite(entries: List<Item>)
   | review(Grade, Lineup)
+  | drill(Drill)
 
 // Why what was typed wasn't taken. None of these counts as a mistake.
 pub type Refusal = unknown | ambiguous | repeated(Item)
@@ -83,6 +85,26 @@ pub fn App.animate(edit self, step: fn(edit Lineup)) {
   if edit @screen is :review(_, lineup) { step(edit lineup) }
 }
 
+pub fn App.start_drill(edit self, grade: Grade) {
+  @go_to(:drill(Drill(cards(@deck().precedence, grade))))
+}
+
+pub fn App.submit_answer(edit self) {
+  if @typed_item() is some(item) { @answer(item) }
+}
+
+pub fn App.give_up(edit self) { @answer(none) }
+
+fn App.answer(edit self, given: Item?) {
+  deck = @deck()
+  if edit @screen is :drill(questions) { questions.answer(deck.precedence, given) }
+  @clear_prompt()
+}
+
+pub fn App.dismiss_verdict(edit self) {
+  if edit @screen is :drill(questions) { questions.dismiss_verdict() }
+}
+
 // Returns the item that's typed. If there's text that doesn't name one, it sets the refusal.
 fn App.typed_item(edit self) -> Item? {
   @refusal = none
@@ -98,6 +120,10 @@ fn App.typed_item(edit self) -> Item? {
 
 fn App.go_to(edit self, take screen: Screen) {
   @screen = screen
+  @clear_prompt()
+}
+
+fn App.clear_prompt(edit self) {
   @typed.clear()
   @refusal = none
 }

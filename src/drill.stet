@@ -113,3 +113,5 @@ pub fn Drill.answer(edit self, precedence: Precedence, given: Item?) {
   if not is_right { @waiting.push(card) }
   @last_verdict = Verdict { card, given, is_right }
 }
+
+pub fn Drill.dismiss_verdict(edit self) { @last_verdict = none }

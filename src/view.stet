@@ -3,6 +3,7 @@ import extra/term_ui as ui
 import extra/tui { Run, Style }
 import ./app { App }
 import ./deck { Deck }
+import ./drill { Drill, Question, Verdict }
 import ./grade { Fault, Grade }
 import ./lineup { Lineup, Row }
 import ./precedence { Item }
@@ -22,6 +23,7 @@ pub fn show(edit app: App) {
     :study(order) => show_study(edit app, order)
     :recite(entries) => show_recital(edit app, entries)
     :review(grade, lineup) => show_review(edit app, grade, lineup)
+    :drill(drill) => show_drill(edit app, drill)
   })
 
   if app.screen is not :menu and ui.is_pressed(:escape, help: "lists") { app.show_menu() }
@@ -126,7 +128,8 @@ fn show_review(edit app: App, grade: Grade, lineup: Lineup) {
     :waiting => if ui.is_pressed(:enter, help: "put them in place") {
       app.animate((edit waiting) => waiting.send_next())
     }
-    :settled => if ui.is_pressed(:enter, help: "say them again") { app.recite() }
+    :settled if grade.is_perfect() => offer_another_try(edit app)
+    :settled => if ui.is_pressed(:enter, help: "questions") { app.start_drill(grade) }
   }
 
   if not grade.is_perfect() and ui.is_pressed(:char('r'), help: "replay") { app.review(grade) }
@@ -159,6 +162,70 @@ fn explain(deck: Deck, fault: Fault) -> Text {
     :late(other) => "too late: it comes before {deck.names[other]}"
     :forgotten => "left out"
   }
+}
+
+fn offer_another_try(edit app: App) {
+  if ui.is_pressed(:enter, help: "say them again") { app.recite() }
+}
+
+fn show_drill(edit app: App, drill: Drill) {
+  deck = app.deck()
+  ui.label("{drill.total - drill.waiting.size} of {drill.total} answered", style: muted)
+
+  // A miss gets the screen to itself, so that its answer is gone when the question comes back.
+  if drill.last_verdict is some(verdict) and not verdict.is_right {
+    return show_miss(edit app, verdict)
+  }
+
+  if drill.waiting.first() is some(card) {
+    show_question(deck.value, card.question, "?")
+  } else if drill.total == 0 {
+    ui.text("What you left out can go anywhere, so there's nothing to ask.", style: heading)
+  } else {
+    ui.text("That's all of them. Now try the whole list again.", style: heading)
+  }
+
+  ui.spacer()
+  if drill.last_verdict is some(verdict) { ui.text(praise(deck.value, verdict), style: good) }
+  if drill.waiting.is_empty() { return offer_another_try(edit app) }
+  if prompt(edit app) { app.submit_answer() }
+  if ui.is_pressed(:tab, help: "show me") { app.give_up() }
+}
+
+fn show_miss(edit app: App, verdict: Verdict) {
+  deck = app.deck()
+  show_question(deck.value, verdict.card.question, deck.names[verdict.card.answer])
+  correction = if verdict.given is some(item) { "Not {deck.names[item]}. " } else { "" }
+  ui.text("{correction}This one will come back.")
+  if ui.is_pressed(:enter, help: "go on") { app.dismiss_verdict() }
+}
+
+fn praise(deck: Deck, verdict: Verdict) -> Text {
+  expected = deck.names[verdict.card.answer]
+  if verdict.given == verdict.card.answer {
+    "Right: {expected}."
+  } else {
+    "Right. {expected} can go there too."
+  }
+}
+
+// Draws the question, and below it the same thing as a chain, with `blank` for the answer.
+fn show_question(deck: Deck, question: Question, blank: Str) {
+  names = deck.names
+  (place, left, right): (Text, Text, Text) = match question {
+    :before(item) => ("just before {names[item]}", "", " → {names[item]}")
+    :after(item) => ("just after {names[item]}", "{names[item]} → ", "")
+    :between(first, last) =>
+      ("between {names[first]} and {names[last]}", "{names[first]} → ", " → {names[last]}")
+  }
+
+  ui.text("What comes {place}?", style: heading)
+  ui.row(padding: (4, 0), () => {
+    ui.styled_text(
+      [Run { text: left }, Run { text: blank, style: warning }, Run { text: right }],
+      width: :fill,
+    )
+  })
 }
 
 fn numbered(

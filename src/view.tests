@@ -118,3 +118,54 @@ test "a short screen follows the item that's walking" {
   player.press("{neptune_first}\r\r")
   for _ in 0..15 { expect player.wait(1).contains("↓ Neptune") }
 }
+
+// These keys skip through the review.
+const to_questions = "\r\r\r\r"
+
+test "the questions follow the review, and lead to another try" {
+  var player = Player()
+  expect player.press("{neptune_first}{to_questions}").contains("What comes just before Neptune?")
+  screen = player.press("uranus\r")
+  expect screen.contains("Right: Uranus.") and screen.contains("Uranus → ?")
+  expect player.press("neptune\r").contains("2 of 2 answered")
+  expect player.press("\rmercury\r").contains("item 2 of 8")
+}
+
+test "a miss shows the answer, which is gone when the question comes back" {
+  var player = Player()
+  miss = each("mars\r", "\t")
+  expect player.press("{neptune_first}{to_questions}uranus\r{miss}").contains("Uranus → Neptune")
+  screen = player.press("\r")
+  expect screen.contains("just after Uranus?") and not screen.contains("Neptune")
+  expect player.press("neptune\r").contains("That's all")
+}
+
+test "an answer that names no item isn't a miss" {
+  var player = Player()
+  screen = player.press("{neptune_first}{to_questions}pluto\r")
+  expect screen.contains("isn't on this list") and screen.contains("? → Neptune")
+}
+
+test "an answer from another valid order is right" {
+  var player = Player()
+  player.press("{to_shop}\rsign\rdoor\ralarm\rlights\rtill\rsweep\rcoffee\r{to_questions}")
+  expect player.press("till\r").contains("Right. Start the coffee can go there too.")
+}
+
+test "there are no questions about an item that can go anywhere" {
+  var player = Player { ..Player(), app: App([deck.parse("a -> b\nc", "")]) }
+  expect player.press("\ra\rb\t{to_questions}").contains("nothing to ask")
+}
+
+test "Esc leads to the menu after any keys, on any screen size" (
+  columns: u8,
+  rows: u8,
+  choices: List<u8>,
+) {
+  keys = ["\r", "\r\r", "\t", up, down, "s", "r", "\x15", "mars\r", "venus\r", "earth\r"]
+  var player = Player((Int(columns), Int(rows)))
+  for choice in choices { player.press(keys[choice % keys.size]) }
+  player.wait(1)
+  player.press(escape)
+  expect player.app.screen is :menu
+}
