@@ -73,7 +73,7 @@ fn show_study(edit app: App, order: [Item]) {
 fn requirements_note(deck: Deck, item: Item) -> Text {
   earlier =
     deck.precedence.stated.filter(each => each.second == item).map(each => deck.names[each.first])
-  if earlier.is_empty() { "" } else { "after {earlier.join(", ")}" }
+  if earlier.is_empty() { "" } else { "(after {earlier.join(", ")})" }
 }
 
 fn show_recital(edit app: App, entries: [Item]) {
@@ -113,7 +113,11 @@ fn prompt(edit app: App) -> Bool {
 fn show_review(edit app: App, grade: Grade, lineup: Lineup) {
   deck = app.deck()
   ui.text(summary(grade), style: if grade.is_perfect() { good } else { heading })
-  ui.scroll_list("lineup", lineup.rows.size, at => show_row(deck.value, at, lineup.rows[at]))
+  ui.scroll_list("lineup", lineup.rows.size, at => {
+    row = lineup.rows[at]
+    show_row(deck.value, at, row, is_placed: row.indent == 0 and lineup.phase is not :stepping_out)
+  })
+
   if lineup.is_moving() and ui.every("tick", tick) {
     app.animate((edit moving) => {
       moving.tick()
@@ -135,11 +139,21 @@ fn show_review(edit app: App, grade: Grade, lineup: Lineup) {
   if not grade.is_perfect() and ui.is_pressed(:char('r'), help: "replay") { app.review(grade) }
 }
 
-fn show_row(deck: Deck, at: Size, row: Row) {
+fn show_row(deck: Deck, at: Size, row: Row, is_placed: Bool) {
   name = deck.names[row.item]
   fault = row.fault else return numbered(at, deck.names.size, "│ {name}")
+  if is_placed {
+    return numbered(at, deck.names.size, "│ {name}", "(was {fault_name(fault)})", good)
+  }
+
   (mark, style) = look(fault)
-  numbered(at, deck.names.size, "{mark} {name}", explain(deck, fault), style, row.indent)
+  numbered(at, deck.names.size, "{mark} {name}", "({explain(deck, fault)})", style, row.indent)
+}
+
+table fault_name(fault: Fault) -> Str {
+  :early(_)  => "too early"
+  :late(_)   => "too late"
+  :forgotten => "left out"
 }
 
 table look(fault: Fault) -> (Str, Style) {
@@ -158,8 +172,8 @@ fn summary(grade: Grade) -> Text {
 
 fn explain(deck: Deck, fault: Fault) -> Text {
   match fault {
-    :early(other) => "too early: it comes after {deck.names[other]}"
-    :late(other) => "too late: it comes before {deck.names[other]}"
+    :early(other) => "belongs after {deck.names[other]}"
+    :late(other) => "belongs before {deck.names[other]}"
     :forgotten => "left out"
   }
 }

@@ -49,7 +49,7 @@ test "studying a list with several orders shows its requirements" {
   var player = Player()
   screen = player.press("{to_shop}s")
   expect screen.contains("one right order")
-  expect screen.contains("Start the coffee  after Turn off the alarm")
+  expect screen.contains("Start the coffee  (after Turn off the alarm)")
 }
 
 test "reciting shows only what has been said" {
@@ -69,7 +69,7 @@ test "one planet far too early is one mistake" {
   var player = Player()
   screen = player.press(neptune_first)
   expect screen.contains("7 in order, 1 misplaced")
-  expect screen.contains("too early: it comes after Uranus")
+  expect screen.contains("Neptune  (belongs after Uranus)")
 }
 
 test "an entry that can't be taken is explained, and isn't counted" {
@@ -103,20 +103,20 @@ test "a misplaced entry steps out, waits, walks to its place and steps in" {
   player.press("\r")
   expect player.wait(3).contains("4        ↓ Neptune")
   settled = player.wait(50)
-  expect settled.contains("8  ↓ Neptune") and settled.contains("1  │ Mercury")
+  expect settled.contains("8  │ Neptune  (was too early)") and settled.contains("1  │ Mercury")
   expect player.session.next_timeout() is none
   expect player.press("r").contains("1  ↓ Neptune")
 }
 
 test "Enter skips the animation" {
   var player = Player()
-  expect player.press("{neptune_first}\r\r\r").contains("8  ↓ Neptune")
+  expect player.press("{neptune_first}\r\r\r").contains("8  │ Neptune")
 }
 
 test "a short screen follows the item that's walking" {
   var player = Player((80, 10))
   player.press("{neptune_first}\r\r")
-  for _ in 0..15 { expect player.wait(1).contains("↓ Neptune") }
+  for _ in 0..15 { expect player.wait(1).contains("Neptune  (") }
 }
 
 // These keys skip through the review.
