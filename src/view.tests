@@ -169,3 +169,11 @@ test "Esc leads to the menu after any keys, on any screen size" (
   player.press(escape)
   expect player.app.screen is :menu
 }
+
+test "a short screen shows the latest entries" {
+  var player = Player((80, 12))
+  player.press("\r")
+  for name in ["Mercury", "Venus", "Earth", "Mars", "Jupiter"] {
+    expect player.press("{name}\r").contains(name)
+  }
+}

@@ -1,7 +1,8 @@
 // Types into the built program, PROGRAM, on a terminal of its own, and checks what it draws.
-//
-// Keep this to starting, a key or two and quitting. Test whole screens with a ui.Session.
+// The list is far longer than anyone would learn, and saying it backward makes every two entries
+// clash, which is the most work for the grader.
 import exec
+import io
 import net
 import settings
 import tasks
@@ -25,13 +26,27 @@ fn main() {
     input_permit: exec.any_input(),
   }
 
-  // To pass arguments, write "{program} ARG" in place of `program`.
-  :started(child) = exec.start(program, options) else panic("it didn't start")
+  steps = List.filled_by(1000, at => "Step {at + 1}")
+  io.save("steps.txt", steps.join("\n-> "))
+  :started(child) = exec.start("{program} steps.txt", options) else panic("it didn't start")
   terminal = Exec.stream(child, :input) else panic("it has no terminal")
   var screen = tui.Pane.new(80, 24, 0)
-  wait_for(terminal, edit screen, "Which list")
-  terminal.add("s".bytes)
-  wait_for(terminal, edit screen, "Jupiter")
+  wait_for(terminal, edit screen, "1,000 items")
+  terminal.add("\r".bytes)
+  for at, step in steps.reversed() {
+    wait_for(terminal, edit screen, "item {at + 1} of")
+    terminal.add("{step}\r".bytes)
+  }
+
+  wait_for(terminal, edit screen, "1 in order, 999 misplaced")
+  for action in ["put them in place", "skip", "questions"] {
+    wait_for(terminal, edit screen, "enter {action}")
+    terminal.add("\r".bytes)
+  }
+
+  wait_for(terminal, edit screen, "What comes just before Step 2?")
+  terminal.add("step 1\r".bytes)
+  wait_for(terminal, edit screen, "Right: Step 1.")
   terminal.add("\x1b".bytes)
   wait_for(terminal, edit screen, "Which list")
   terminal.add("q".bytes)
