@@ -12,3 +12,13 @@
 4. A list is rejected for a circle exactly when no order could satisfy it, and the circle that I'm shown is made of my own requirements.
 5. The follow-up questions are about the items that I got wrong, and an answer that some valid order bears out is never marked wrong.
 6. A name that I type in full is never taken for another item.
+
+## Other rules
+- An entry that's unknown, fits several items or was already said is refused, and isn't a mistake. Nor is an answer that's unknown or fits several items.
+- A slip is forgiven only in a word of four or more letters with no digits. Words have to be typed in the name's order.
+- An attempt is graded as soon as its last item is entered.
+- Requirements carry through an item that was left out: with A before B before C, saying just C and A has one misplaced.
+- A question that's missed or given up comes back after the others, until it's answered.
+- There are no questions about an item that has no requirements.
+- Of several circles, the one shown is the shortest through the first requirement that closes any.
+- A file with no items is rejected. If any file is rejected, the program doesn't start.
