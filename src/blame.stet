@@ -65,7 +65,6 @@ pub fn staying(precedence: Precedence, entries: [Item]) -> List<Size> {
       }
     }
   } by {
-    prove bears_out(placing, precedence.later)
     one_from_each_chain(precedence, entries, anchors, positions, placing, other.positions)
   }
 
@@ -99,12 +98,6 @@ proof fn one_from_each_chain(
   require is_anchored(precedence, entries, anchors), every anchor in anchors { kept.has(anchor) }
   require bears_out(placing, precedence.later), leaves_alone(placing, entries, others)
   claim others.size <= kept.size
-
-  prove every j in 0..others.size {
-    every i in 0..j { anchors[others[i]] != anchors[others[j]] }
-  } by {
-    prove not precedence.must_precede(entries[others[j]], entries[others[i]])
-  }
 
   pigeonhole(others, at => anchors.get(at) else 0, kept)
 }

@@ -64,6 +64,8 @@ pub fn Grade.new(precedence: Precedence, entries: [Item]) -> Grade {
   proof selecting_is_filtering(entries, precedence.size, positions, kept, entries.size, kept.size)
   prove if kept.size == entries.size { kept == entries }
   proof pigeonhole_in_range(entries, item => item, 0, precedence.size)
+
+  // A valid order is reached by moving nothing, so nothing can have been blamed.
   prove if is_valid_order(precedence, entries) { kept.size == entries.size } by {
     spec placing = placing_of(entries)
     spec everything = Selection { positions: List.filled_by(entries.size, at => Size(at)) }
@@ -109,7 +111,6 @@ fn complete(precedence: Precedence, entries: [Item], kept: [Item]) -> List<Item>
 
   var order = copy kept
   for item in 0..precedence.size {
-    invariant are_items(order, precedence.size) and has_no_clash(precedence, order)
     invariant every done in 0..item { order.has(done) }
     invariant every each in kept { order.has(each) }
     invariant order.filter(each => kept.has(each)) == kept
@@ -139,10 +140,14 @@ fn fit_in(precedence: Precedence, edit order: List<Item>, item: Item, was_early:
   }
 
   last = order.find_where(other => precedence.must_precede(item, other)) else order.size
+
+  // Otherwise something that follows the item would be ahead of something that precedes it, and
+  // those two would clash.
   prove first <= last
   order.insert(if was_early { first } else { last }, item)
 }
 
+// For proofs: a valid order, written as the place of each item.
 fn placing_of(order: [Item]) -> Placing {
   Placing { places: List.filled_by(order.size, item => Int(order.find(item) else 0)) }
 }
@@ -165,7 +170,6 @@ proof fn selecting_is_filtering(
 
   if done > 0 {
     is_kept = found > 0 and positions[found - 1] == done - 1
-    prove kept.has(entries[done - 1]) == is_kept
     selecting_is_filtering(
       entries,
       size,
