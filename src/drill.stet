@@ -108,6 +108,17 @@ pub fn Drill.new(take waiting: List<Card>) -> Drill { Drill { total: waiting.siz
 pub fn Drill.answer(edit self, precedence: Precedence, given: Item?) {
   require not @waiting.is_empty()
 
+  // A right answer is marked right and ends its card, and no other card is lost.
+  claim @last_verdict is some(verdict)
+    and verdict.is_right
+      == (given is some(item) and (old @waiting)[0].question.accepts(precedence, item))
+    and @waiting
+      == if verdict.is_right {
+        (old @waiting)[1..]
+      } else {
+        (old @waiting)[1..] + (old @waiting)[..1]
+      }
+
   card = @waiting.remove(0)
   is_right = given is some(item) and card.question.accepts(precedence, item)
   if not is_right { @waiting.push(card) }
