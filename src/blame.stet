@@ -111,7 +111,7 @@ fn checked_anchors(precedence: Precedence, entries: [Item]) -> List<Size> {
 }
 
 fn are_anchors(precedence: Precedence, entries: [Item], anchors: [Size]) -> Bool {
-  claim if result { is_anchored(precedence, entries, anchors) }
+  claim result == is_anchored(precedence, entries, anchors)
 
   if anchors.size != entries.size { return false }
   for late, anchor in anchors {

@@ -1,4 +1,9 @@
-import ./models { Puzzle, SmallItem, chain, fewest_moves, requirements_of, valid_orders }
+import random
+import ./grade { Grade }
+import ./models {
+  Puzzle, Shape, SmallItem, branching, chain, closure, fewest_moves, requirements_of, valid_orders,
+}
+import ./precedence { Requirement }
 
 fn blamed(precedence: Precedence, entries: [Item]) -> List<Item> {
   kept = staying(precedence, entries).map(at => entries[at])
@@ -53,4 +58,100 @@ test "an item pulled forward in a valid order is the only one blamed" (seed: u64
     expected: List<Item> = if orders.has(entries) { [] } else { [item] }
     expect blamed(precedence, entries) == expected
   }
+}
+
+// Tries every set of entries that don't clash. Of the largest, the one that was typed latest stays,
+// so that the entries that came too early are blamed.
+fn staying_by_trial(size: Size, requirements: [Requirement], entries: [Item]) -> List<Size> {
+  leads = closure(size, requirements)
+  var sets: List<List<Size>> = [[]]
+  for late, entry in entries {
+    for set in copy sets {
+      if set.all(early => not leads[entry][entries[early]]) { sets.push(set + [late]) }
+    }
+  }
+
+  sets.max_by(set => (set.size, set.sum())) else panic("the empty set has no clash")
+}
+
+// Every way that `size` entries can clash, as requirements that the entries 0, 1, 2… all break.
+fn clash_patterns(size: Size) -> List<List<Requirement>> {
+  if size == 0 { return [[]] }
+  last = size - 1
+  var patterns = List<List<Requirement>>()
+  for shorter in clash_patterns(last) {
+    for mask in 0..1 << last {
+      is_clashing = List.filled_by(last, item => ((mask >> item) & 1) == 1)
+      if shorter.any(each => is_clashing[each.first] and not is_clashing[each.second]) { continue }
+      var pattern = copy shorter
+      for second in 0..last {
+        if is_clashing[second] { pattern.push(Requirement { first: last, second }) }
+      }
+
+      patterns.push(pattern)
+    }
+  }
+
+  patterns
+}
+
+// The search sees nothing but the clashes, so this covers any attempt of that length at any list.
+test "it's right for every way that up to six entries can clash" {
+  size = each(0..7)
+  patterns = clash_patterns(size)
+  expect patterns.size == [1, 1, 2, 7, 40, 357, 4824][size]  // the naturally labeled posets
+  entries = List.filled_by(size, item => Item(item))
+  for requirements in patterns {
+    expect staying(Precedence.new(size, requirements), entries)
+      == staying_by_trial(size, requirements, entries)
+  }
+}
+
+test "on a dozen items with branches, it agrees with trying every set" (seed: u64) {
+  var rng = random.new(seed), entries = List.filled_by(12, item => Item(item))
+  for shape in Shape.all {
+    requirements = branching(edit rng, shape, 12)
+    rng.shuffle(edit entries)
+    typed = entries[..rng.between(9, 12)]
+    expect staying(Precedence.new(12, requirements), typed)
+      == staying_by_trial(12, requirements, typed)
+  }
+}
+
+// Takes an item out, and puts it back anywhere.
+fn move_one(edit rng: random.Rng, edit entries: List<Item>) {
+  item = entries.remove(rng.below(entries.size))
+  entries.insert(rng.below(entries.size + 1), item)
+}
+
+// `staying` panics unless its answer is proved to be the best, so it's enough that it returns.
+test "the search passes its check on long lists with branches" (seed: u64) {
+  var rng = random.new(seed)
+  for shape in Shape.all {
+    size = rng.between(13, 120)
+    precedence = Precedence.new(size, branching(edit rng, shape, size))
+    var entries = copy Grade(precedence, []).corrected
+    expect blamed(precedence, entries.reversed()).size < size
+    for moves in 1..=3 {
+      move_one(edit rng, edit entries)
+      expect blamed(precedence, entries).size <= moves
+    }
+
+    rng.shuffle(edit entries)
+    expect blamed(precedence, entries).size < size
+    entries.truncate(rng.between(1, size))
+    expect blamed(precedence, entries).size < entries.size
+  }
+}
+
+test "it undoes a long run of wrong guesses about which entries to pair" {
+  // Each entry of the first half clashes with two neighbors in the second, so the clashes form one
+  // zigzag. A search that pairs each with the first that's free has to change every pair at the
+  // end.
+  half = 500
+  var pairs = List<(Item, Item)>()
+  for at in 0..half - 1 { pairs.extend([(half + at, at), (half + at + 1, at)]) }
+  pairs.push((half, half - 1))
+  entries = List.filled_by(2 * half, item => Item(item))
+  expect blamed(Precedence.new(2 * half, requirements_of(pairs)), entries) == entries[..half]
 }

@@ -76,3 +76,48 @@ pub fn fewest_moves(orders: [List<Item>], entries: [Item]) -> Int {
 
   entries.size - most_staying
 }
+
+// How a longer list branches. `tangle` has requirements between any items, `braid` only between
+// those that are near each other, `stages` between one group and the next, and `strands` along
+// several chains.
+pub type Shape = tangle | braid | stages | strands
+
+pub fn branching(edit rng: random.Rng, shape: Shape, size: Size) -> List<Requirement> {
+  var items = List.filled_by(size, item => Item(item))
+  rng.shuffle(edit items)
+  width = 2 + rng.below(size / 3 + 1)
+  density = 0.1 + 0.9 * rng.float()
+  var requirements = List<Requirement>()
+  for late in 0..size {
+    for early in 0..late {
+      is_required = match shape {
+        :tangle => rng.chance(density * 8.0 / F64(size + 8))
+        :braid => late - early <= 4 and rng.chance(density)
+        :stages => early / width + 1 == late / width and rng.chance(density)
+        :strands => late - early == width
+      }
+
+      if is_required {
+        requirements.push(Requirement { first: items[early], second: items[late] })
+      }
+    }
+  }
+
+  rng.shuffle(edit requirements)
+  requirements
+}
+
+// Whether the requirements lead from one item to another, as `[first][second]`.
+pub fn closure(size: Size, requirements: [Requirement]) -> List<List<Bool>> {
+  var leads = List.filled(size, List.filled(size, false))
+  for each in requirements { leads[each.first][each.second] = true }
+  for via in 0..size {
+    for first in 0..size {
+      for second in 0..size {
+        if leads[first][via] and leads[via][second] { leads[first][second] = true }
+      }
+    }
+  }
+
+  leads
+}

@@ -1,9 +1,9 @@
 // Types into the built program, PROGRAM, on a terminal of its own, and checks what it draws.
-// The list is far longer than anyone would learn, and saying it backward makes every two entries
-// clash, which is the most work for the grader.
+// The lists are far longer than anyone would learn.
 import exec
 import io
 import net
+import random
 import settings
 import tasks
 import extra/tui
@@ -16,7 +16,9 @@ fn wait_for(terminal: net.Conn, edit screen: tui.Pane, text: Str) {
   }
 }
 
-fn main() {
+// Runs the program on `list`, types the entries, and then for each step of `script`, waits for its
+// text and presses its keys.
+fn play(list: Str, entries: [Text], script: [(Text, Text)]) {
   program = settings.program("PROGRAM") else panic("PROGRAM isn't set")
   options = exec.Start {
     input: :terminal,
@@ -26,32 +28,68 @@ fn main() {
     input_permit: exec.any_input(),
   }
 
-  steps = List.filled_by(1000, at => "Step {at + 1}")
-  io.save("steps.txt", steps.join("\n-> "))
+  io.save("steps.txt", list)
   :started(child) = exec.start("{program} steps.txt", options) else panic("it didn't start")
   terminal = Exec.stream(child, :input) else panic("it has no terminal")
   var screen = tui.Pane.new(80, 24, 0)
   wait_for(terminal, edit screen, "1,000 items")
   terminal.add("\r".bytes)
-  for at, step in steps.reversed() {
+  for at, entry in entries {
     wait_for(terminal, edit screen, "item {at + 1} of")
-    terminal.add("{step}\r".bytes)
+    terminal.add("{entry}\r".bytes)
   }
 
-  wait_for(terminal, edit screen, "1 in order, 999 misplaced")
-  for action in ["put them in place", "skip", "questions"] {
-    wait_for(terminal, edit screen, "enter {action}")
-    terminal.add("\r".bytes)
+  for (text, keys) in script {
+    wait_for(terminal, edit screen, text)
+    terminal.add(keys.bytes)
   }
 
-  wait_for(terminal, edit screen, "What comes just before Step 2?")
-  terminal.add("step 1\r".bytes)
-  wait_for(terminal, edit screen, "Right: Step 1.")
-  terminal.add("\x1b".bytes)
   wait_for(terminal, edit screen, "Which list")
   terminal.add("q".bytes)
 
   // Read to the end, since it can't end while the terminal's buffer is full.
   while tasks.limit_waits(10s, () => terminal.next()) is not none {}
   if not exec.wait_for_end(child) is :exited(0) { panic("it didn't end cleanly") }
+}
+
+const steps = List.filled_by(1000, at => "Step {at + 1}")
+
+const skip_review: List<(Text, Text)> = [
+  ("enter put them in place", "\r"),
+  ("enter skip", "\r"),
+  ("enter questions", "\r"),
+]
+
+// Every two entries clash, which is the most work for the grader.
+fn say_a_chain_backward() {
+  var script: List<(Text, Text)> = [("1 in order, 999 misplaced", "")]
+  script.extend(skip_review)
+  script.push(("What comes just before Step 2?", "step 1\r"))
+  script.push(("Right: Step 1.", "\x1b"))
+  play(steps.join("\n-> "), steps.reversed(), script)
+}
+
+// The items of a stage can come in any order, so those that stay are the longest run of entries
+// that never goes back a stage.
+fn say_stages_at_random() {
+  stage_size = 50
+  var rng = random.new(1), order = List.filled_by(steps.size, at => at)
+  rng.shuffle(edit order)
+  var longest_ending_in = List.filled(steps.size / stage_size, 0)
+  for item in order {
+    stage = item / stage_size
+    longest_ending_in[stage] = 1 + (longest_ending_in[..stage + 1].max() else 0)
+  }
+
+  kept = longest_ending_in.max() else 0
+  var script: List<(Text, Text)> = [("{kept} in order, {steps.size - kept} misplaced", "")]
+  script.extend(skip_review)
+  script.push(("What comes just before", "\x1b"))
+  list = steps.chunks(stage_size).map(stage => stage.join(" | ")).join("\n-> ")
+  play(list, order.map(item => steps[item]), script)
+}
+
+fn main() {
+  say_a_chain_backward()
+  say_stages_at_random()
 }
