@@ -148,8 +148,10 @@ fn fit_in(precedence: Precedence, edit order: List<Item>, item: Item, was_early:
 }
 
 // For proofs: a valid order, written as the place of each item.
-fn placing_of(order: [Item]) -> Placing {
-  Placing { places: List.filled_by(order.size, item => Int(order.find(item) else 0)) }
+spec fn placing_of(order: [Item]) -> Placing {
+  Placing {
+    places: range_list(0, order.size).map(item => order.find_where(each => each == item) else 0),
+  }
 }
 
 // By induction on `done`, where the first `done` entries include `found` of those selected.

@@ -1,4 +1,7 @@
-import ./models { SmallItem, chain, is_before, requirements_of, small_size, valid_orders }
+import random
+import ./models {
+  Shape, SmallItem, branching, chain, is_before, requirements_of, small_size, valid_orders,
+}
 
 test "a requirement carries through the items in between" {
   precedence = Precedence.new(200, chain(200))
@@ -34,4 +37,39 @@ test "it agrees with trying every order" (pairs: List<(SmallItem, SmallItem)>) {
       expect precedence.must_precede(a, b) == orders.all(order => is_before(order, a, b))
     }
   }
+}
+
+// The fewest requirements that lead from one item to another, if any do.
+fn distance(size: Size, requirements: [Requirement], from: Item, to: Item) -> Int? {
+  var reached: List<Item> = [from]
+  for steps in 0..size {
+    if reached.has(to) { return steps }
+    reached =
+      Set.of(requirements.filter(each => reached.has(each.first)).map(each => each.second)).keys()
+  }
+
+  none
+}
+
+test "the circle is the shortest through the first requirement that closes any" (seed: u64) {
+  size = 12
+  var rng = random.new(seed), requirements = branching(edit rng, Shape.all[seed % 4], size)
+  for _ in 0..4 {
+    first = rng.below(size)
+    second = (first + rng.between(1, size - 1)) % size
+    requirements.insert(rng.below(requirements.size + 1), Requirement { first, second })
+  }
+
+  for at, closing in requirements {
+    way_back = distance(size, requirements[..at], closing.second, closing.first) else continue
+    _ = Precedence.new(size, requirements) catch circle {
+      expect circle.items.size == way_back + 1
+      expect circle.items.first() == closing.second and circle.items.last() == closing.first
+      return
+    }
+
+    panic("a list with a circle was accepted")
+  }
+
+  expect Precedence.new(size, requirements) succeeds
 }
