@@ -1,6 +1,6 @@
 // The follow-up questions about the items that went wrong.
 import ./grade { Grade }
-import ./precedence { Item, Placing, Precedence, satisfies }
+import ./precedence { Item, Placing, Precedence, satisfies, some_placing }
 
 // What comes just before an item, just after it, or between two?
 pub type Question = before(Item) | after(Item) | between(Item, Item)
@@ -32,13 +32,33 @@ pub fn Question.accepts(self, precedence: Precedence, answer: Item) -> Bool {
     }
   }
 
-  match self {
+  // No other answer is accepted.
+  claim if result {
+    any placing: Placing {
+      satisfies(placing, precedence.size, precedence.stated) and is_answer_in(placing, self, answer)
+    }
+  }
+
+  is_accepted = match self {
     :before(item) => can_be_adjacent(precedence, answer, item)
     :after(item) => can_be_adjacent(precedence, item, answer)
     :between(first, last) => can_be_adjacent(precedence, first, answer)
       and can_be_adjacent(precedence, answer, last)
       and can_be_adjacent(precedence, first, last, ignoring: answer)
   }
+
+  spec run = run_of(self, answer)
+  prove if is_accepted {
+    any placing: Placing {
+      satisfies(placing, precedence.size, precedence.stated) and is_answer_in(placing, self, answer)
+    }
+  } by {
+    prove can_stand_together(precedence, run) by { cases self }
+    spec placing = placing_around(precedence, run)
+    prove is_answer_in(placing, self, answer)
+  }
+
+  is_accepted
 }
 
 fn can_be_adjacent(
@@ -47,6 +67,18 @@ fn can_be_adjacent(
   second: Item,
   ignoring: Item? = none,
 ) -> Bool {
+  claim result
+    == (first < precedence.size
+      and second < precedence.size
+      and first != second
+      and not precedence.must_precede(second, first)
+      and every item in 0..precedence.size {
+        if precedence.must_precede(first, item) and precedence.must_precede(item, second) {
+          item == ignoring
+        }
+      })
+
+  if first >= precedence.size or second >= precedence.size { return false }
   if first == second or precedence.must_precede(second, first) { return false }
   for item in 0..precedence.size {
     if item != ignoring
@@ -110,6 +142,8 @@ pub fn Drill.answer(edit self, precedence: Precedence, given: Item?) {
 
   // A right answer is marked right and ends its card, and no other card is lost.
   claim @last_verdict is some(verdict)
+    and verdict.card == (old @waiting)[0]
+    and verdict.given == given
     and verdict.is_right
       == (given is some(item) and (old @waiting)[0].question.accepts(precedence, item))
     and @waiting
@@ -126,3 +160,59 @@ pub fn Drill.answer(edit self, precedence: Precedence, given: Item?) {
 }
 
 pub fn Drill.dismiss_verdict(edit self) { @last_verdict = none }
+
+// For proofs: the items that stand side by side if `answer` is right.
+spec fn run_of(question: Question, answer: Item) -> [Item] {
+  match question {
+    :before(item) => [answer, item]
+    :after(item) => [item, answer]
+    :between(first, last) => [first, answer, last]
+  }
+}
+
+// The items of `run` are in a possible order, and nothing else has to come between them.
+spec fn can_stand_together(precedence: Precedence, run: [Item]) -> Bool {
+  every j in 0..run.size {
+    run[j] < precedence.size and every i in 0..j {
+      run[i] != run[j]
+        and not precedence.must_precede(run[j], run[i])
+        and every item in 0..precedence.size {
+          if precedence.must_precede(run[i], item) and precedence.must_precede(item, run[j]) {
+            run.has(item)
+          }
+        }
+    }
+  }
+}
+
+// A valid order with `run` side by side: first what must precede any of it, then the run, and then
+// everything else.
+spec fn placing_around(precedence: Precedence, run: [Item]) -> Placing {
+  require can_stand_together(precedence, run)
+  claim satisfies(result, precedence.size, precedence.stated)
+  claim result.places.all_distinct(place => place)
+  claim every at, item in run { result.places[item] == at }
+
+  base = some_placing(precedence)
+  span = (precedence.size + 1) * precedence.size
+  Placing {
+    places: range_list(0, precedence.size)
+      .map(item => place_around(precedence, run, base.places, span, item)),
+  }
+}
+
+spec fn place_around(
+  precedence: Precedence,
+  run: [Item],
+  base: [Int],
+  span: Int,
+  item: Int,
+) -> Int {
+  if run.find_where(each => each == item) is some(at) { return at }
+  place = base.get(item) else 0
+  if 0 <= item < precedence.size and run.any(each => precedence.later[item].has(each)) {
+    place - span
+  } else {
+    place + run.size
+  }
+}

@@ -7,7 +7,7 @@ fn questions(precedence: Precedence, entries: [Item]) -> List<Question> {
 }
 
 // The items that stand side by side if `answer` is right.
-fn run_of(question: Question, answer: Item) -> List<Item> {
+fn neighbors(question: Question, answer: Item) -> List<Item> {
   match question {
     :before(item) => [answer, item]
     :after(item) => [item, answer]
@@ -31,6 +31,10 @@ test "it doesn't ask what's between two items if several things are" {
   expect questions(Precedence.new(4, diamond), [1, 0, 2, 3]) == [:before(1), :after(1), :after(0)]
 }
 
+test "something that isn't on the list is never the answer" {
+  expect not Question.after(2).accepts(Precedence.new(3, chain(3)), 3)
+}
+
 test "a missed card comes back after the others" {
   precedence = Precedence.new(3, chain(3))
   var drill = Drill(cards(precedence, Grade(precedence, [2, 0, 1])))
@@ -50,7 +54,7 @@ test "an answer is right just when some valid order has it there" (
   orders = valid_orders(precedence.stated)
   for question in [Question.before(a), Question.after(a), Question.between(a, b)] {
     for answer in 0..precedence.size {
-      run = run_of(question, answer)
+      run = neighbors(question, answer)
       is_possible = orders.any(
         order => order.find(run[0]) is some(at) and order[at..].first_items(run.size) == run
       )
@@ -66,11 +70,11 @@ test "the cards can be answered, and cover the troublesome items alone" (seed: u
   expect Set.of(asked.map(card => card.question)).size == asked.size
   for card in asked {
     expect card.question.accepts(precedence, card.answer)
-    expect run_of(card.question, card.answer).any(item => grade.troublesome().has(item))
+    expect neighbors(card.question, card.answer).any(item => grade.troublesome().has(item))
   }
 
   for item in grade.troublesome() {
     is_constrained = precedence.stated.any(each => each.first == item or each.second == item)
-    expect asked.any(card => run_of(card.question, card.answer).has(item)) == is_constrained
+    expect asked.any(card => neighbors(card.question, card.answer).has(item)) == is_constrained
   }
 }
