@@ -26,6 +26,13 @@ pub spec fn leaves_alone(placing: Placing, entries: [Item], positions: [Size]) -
     }
 }
 
+// Whether the entries at these two positions are in an order that the requirements forbid.
+pub spec fn is_clash(precedence: Precedence, entries: [Item], a: Int, b: Int) -> Bool {
+  0 <= min(a, b)
+    and max(a, b) < entries.size
+    and precedence.must_precede(entries[max(a, b)], entries[min(a, b)])
+}
+
 // Returns the positions of the entries that stay. In a tie, those that came too early are blamed.
 pub fn staying(precedence: Precedence, entries: [Item]) -> List<Size> {
   claim is_selection(result, entries.size)
@@ -33,6 +40,11 @@ pub fn staying(precedence: Precedence, entries: [Item]) -> List<Size> {
     every i in 0..j {
       not precedence.must_precede(entries[result[j]], entries[result[i]])
     }
+  }
+
+  // Each entry that's blamed is on the wrong side of one that stays.
+  claim every at in 0..entries.size {
+    result.has(at) or any other in result { is_clash(precedence, entries, at, other) }
   }
 
   // No valid order can be reached by moving fewer entries.
@@ -55,6 +67,10 @@ pub fn staying(precedence: Precedence, entries: [Item]) -> List<Size> {
     }
 
     if anchor == at { positions.push(at) }
+  }
+
+  prove every at, anchor in anchors {
+    positions.has(anchor) and (anchor == at or is_clash(precedence, entries, at, anchor))
   }
 
   prove every placing: Placing {

@@ -1,5 +1,5 @@
 // Judges one attempt at a list: what went wrong with each item, and the nearest valid order.
-import ./blame { Selection, is_selection, leaves_alone }
+import ./blame { Selection, is_clash, is_selection, leaves_alone }
 import ./precedence { Item, Placing, Precedence, satisfies }
 
 // `early` and `late` name the farthest entry that stays and that the item has to pass.
@@ -11,12 +11,20 @@ pub type Grade {
   pub readonly kept: List<Item>,
   pub readonly corrected: List<Item>,
 }
+  claim are_items(@corrected, @corrected.size) and are_items(@entries, @corrected.size)
+  // The entries that aren't blamed are in the same order before and after.
+  claim @entries.filter(item => @kept.has(item)) == @kept
+  claim @corrected.filter(item => @kept.has(item)) == @kept
 
 // Items of a list of that size, with none repeated.
 pub spec fn are_items(items: [Item], size: Int) -> Bool {
   every j in 0..items.size {
     items[j] < size and every i in 0..j { items[i] != items[j] }
   }
+}
+
+spec fn is_ahead(order: [Item], first: Item, second: Item) -> Bool {
+  any j in 0..order.size { order[j] == second and order[..j].has(first) }
 }
 
 spec fn has_no_clash(precedence: Precedence, order: [Item]) -> Bool {
@@ -45,9 +53,10 @@ pub fn Grade.new(precedence: Precedence, entries: [Item]) -> Grade {
   claim result.is_perfect() == is_valid_order(precedence, entries)
   claim is_valid_order(precedence, result.corrected)
 
-  // The entries that aren't blamed are in the same order before and after.
-  claim entries.filter(item => result.kept.has(item)) == result.kept
-  claim result.corrected.filter(item => result.kept.has(item)) == result.kept
+  // Every item has a fault, apart from the entries that stay.
+  claim every item in 0..precedence.size {
+    (result.fault(precedence, item) is none) == result.kept.has(item)
+  }
 
   // No valid order can be reached by moving fewer entries.
   claim every placing: Placing {
@@ -76,14 +85,37 @@ pub fn Grade.new(precedence: Precedence, entries: [Item]) -> Grade {
   Grade { entries, kept, corrected: complete(precedence, entries, kept) }
 }
 
-pub fn Grade.misplaced_count(self) -> Int { @entries.size - @kept.size }
-pub fn Grade.forgotten_count(self) -> Int { @corrected.size - @entries.size }
+pub fn Grade.misplaced_count(self) -> Int {
+  claim result == @entries.count(item => not @kept.has(item))
+
+  @entries.size - @kept.size
+}
+
+pub fn Grade.forgotten_count(self) -> Int {
+  claim result == @corrected.count(item => not @entries.has(item))
+
+  proof counting_the_rest(@corrected, @entries)
+  @corrected.size - @entries.size
+}
+
 pub fn Grade.is_perfect(self) -> Bool { @kept.size == @corrected.size }
 
 // The items that were misplaced or forgotten, in their corrected order.
 pub fn Grade.troublesome(self) -> List<Item> { @corrected.filter(item => not @kept.has(item)) }
 
 pub fn Grade.fault(self, precedence: Precedence, item: Item) -> Fault? {
+  claim (result is some(:forgotten)) == not @entries.has(item)
+
+  // "Belongs after" and "belongs before" name an entry that stays, and that the item was on the
+  // wrong side of.
+  claim if result is some(:early(other)) {
+    @kept.has(other) and precedence.must_precede(other, item) and is_ahead(@entries, item, other)
+  }
+
+  claim if result is some(:late(other)) {
+    @kept.has(other) and precedence.must_precede(item, other) and is_ahead(@entries, other, item)
+  }
+
   find_fault(precedence, @entries, @kept, item)
 }
 
@@ -181,4 +213,18 @@ proof fn selecting_is_filtering(
       if is_kept { found - 1 } else { found },
     )
   }
+}
+
+proof fn counting_the_rest(order: [Item], entries: [Item]) {
+  require are_items(order, order.size), are_items(entries, order.size)
+  claim order.count(item => not entries.has(item)) == order.size - entries.size
+
+  said = order.filter(item => entries.has(item))
+  pigeonhole_in_range(order, item => item, 0, order.size)
+  prove every item in entries { order.has(item) }
+  prove every item in entries { said.has(item) }
+  prove order.all_distinct(item => item)
+  prove said.all_distinct(item => item)
+  pigeonhole(entries, item => item, said)
+  pigeonhole(said, item => item, entries)
 }
