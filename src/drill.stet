@@ -1,5 +1,5 @@
 // The follow-up questions about the items that went wrong.
-import ./grade { Grade }
+import ./grade { Grade, is_valid_order, valid_order_has_no_clash }
 import ./precedence { Item, Placing, Precedence, satisfies, some_placing }
 
 // What comes just before an item, just after it, or between two?
@@ -7,6 +7,15 @@ pub type Question = before(Item) | after(Item) | between(Item, Item)
 
 // `answer` is the one to show, though others may be right too.
 pub data Card { question: Question, answer: Item }
+
+// The items that stand side by side if `answer` is right.
+spec fn run_of(question: Question, answer: Item) -> [Item] {
+  match question {
+    :before(item) => [answer, item]
+    :after(item) => [item, answer]
+    :between(first, last) => [first, answer, last]
+  }
+}
 
 spec fn are_adjacent(placing: Placing, first: Item, second: Item) -> Bool {
   first < placing.places.size
@@ -91,14 +100,77 @@ fn can_be_adjacent(
   true
 }
 
+// The card's question or its answer names an item that was misplaced or left out.
+spec fn is_about_a_mistake(card: Card, grade: Grade) -> Bool {
+  any item in run_of(card.question, card.answer) {
+    grade.corrected.has(item) and not grade.kept.has(item)
+  }
+}
+
+spec fn has_right_answer(card: Card, precedence: Precedence) -> Bool {
+  card.question.accepts(precedence, card.answer)
+}
+
+spec fn asks(cards: [Card], question: Question) -> Bool {
+  any card in cards { card.question == question }
+}
+
 // Asks for each troublesome item's nearest required neighbors, and then for the item itself. The
 // cards go by kind, so that those about one item are spread out.
 pub fn cards(precedence: Precedence, grade: Grade) -> List<Card> {
+  claim every card in result { is_about_a_mistake(card, grade) }
+
+  // The answer that's shown is never marked wrong.
+  claim if is_valid_order(precedence, grade.corrected) {
+    every card in result { has_right_answer(card, precedence) }
+  }
+
+  // No mistake is passed over, on either side that has a requirement.
+  claim if is_valid_order(precedence, grade.corrected) {
+    every stated in precedence.stated {
+      (grade.kept.has(stated.first) or asks(result, :after(stated.first)))
+        and (grade.kept.has(stated.second) or asks(result, :before(stated.second)))
+    }
+  }
+
+  spec is_valid = is_valid_order(precedence, grade.corrected)
+  proof valid_order_has_no_clash(precedence, grade.corrected)
+
   var earlier = List<Card>(), later = List<Card>(), own = List<Card>()
   for at, item in grade.corrected {
+    invariant every card in earlier { is_about_a_mistake(card, grade) }
+    invariant every card in later { is_about_a_mistake(card, grade) }
+    invariant every card in own { is_about_a_mistake(card, grade) }
+    invariant if is_valid {
+      every card in earlier { has_right_answer(card, precedence) }
+    }
+
+    invariant if is_valid {
+      every card in later { has_right_answer(card, precedence) }
+    }
+
+    invariant if is_valid {
+      every card in own { has_right_answer(card, precedence) }
+    }
+
+    invariant if is_valid {
+      every stated in precedence.stated {
+        if grade.corrected[..at].has(stated.first) {
+          grade.kept.has(stated.first) or asks(later, :after(stated.first))
+        }
+      }
+    }
+
+    invariant if is_valid {
+      every stated in precedence.stated {
+        if grade.corrected[..at].has(stated.second) {
+          grade.kept.has(stated.second) or asks(earlier, :before(stated.second))
+        }
+      }
+    }
+
     if grade.kept.has(item) { continue }
-    before: Item? = grade.corrected[..at].last_where(other => precedence.must_precede(other, item))
-    after: Item? = grade.corrected[at..].first_where(other => precedence.must_precede(item, other))
+    (before, after) = required_neighbors(precedence, grade.corrected, at)
     if before is some(answer) { earlier.push(Card { question: :before(item), answer }) }
     if after is some(answer) { later.push(Card { question: :after(item), answer }) }
     if ask_for(precedence, item, before, after) is some(question) {
@@ -106,8 +178,51 @@ pub fn cards(precedence: Precedence, grade: Grade) -> List<Card> {
     }
   }
 
+  without_repeats(earlier + later + own)
+}
+
+// The nearest items in `order` that must come before and after the one at `at`.
+fn required_neighbors(precedence: Precedence, order: [Item], at: Size) -> (Item?, Item?) {
+  require at < order.size
+  claim if is_valid_order(precedence, order) {
+    match result.0 {
+      some(before) => can_be_adjacent(precedence, before, order[at])
+      none => every stated in precedence.stated { stated.second != order[at] }
+    }
+  }
+
+  claim if is_valid_order(precedence, order) {
+    match result.1 {
+      some(after) => can_be_adjacent(precedence, order[at], after)
+      none => every stated in precedence.stated { stated.first != order[at] }
+    }
+  }
+
+  proof valid_order_has_no_clash(precedence, order)
+  prove every stated in precedence.stated {
+    if is_valid_order(precedence, order) {
+      (stated.second != order[at] or order[..at].has(stated.first))
+        and (stated.first != order[at] or order[at..].has(stated.second))
+    }
+  } by {
+    prove order.has(stated.first) and order.has(stated.second)
+  }
+
+  before: Item? = order[..at].last_where(other => precedence.must_precede(other, order[at]))
+  after: Item? = order[at..].first_where(other => precedence.must_precede(order[at], other))
+  (before, after)
+}
+
+// Keeps the first card that asks each question.
+fn without_repeats(all: [Card]) -> List<Card> {
+  claim every card in result { all.has(card) }
+  claim every card in all { asks(result, card.question) }
+
   var asked = Set<Question>(), unique = List<Card>()
-  for card in earlier + later + own {
+  for at, card in all {
+    invariant every question in asked { asks(unique, question) }
+    invariant every done in all[..at] { asked.has(done.question) }
+
     if asked.add(card.question) { unique.push(card) }
   }
 
@@ -161,16 +276,8 @@ pub fn Drill.answer(edit self, precedence: Precedence, given: Item?) {
 
 pub fn Drill.dismiss_verdict(edit self) { @last_verdict = none }
 
-// For proofs: the items that stand side by side if `answer` is right.
-spec fn run_of(question: Question, answer: Item) -> [Item] {
-  match question {
-    :before(item) => [answer, item]
-    :after(item) => [item, answer]
-    :between(first, last) => [first, answer, last]
-  }
-}
-
-// The items of `run` are in a possible order, and nothing else has to come between them.
+// For proofs: the items of `run` are in a possible order, and nothing else has to come between
+// them.
 spec fn can_stand_together(precedence: Precedence, run: [Item]) -> Bool {
   every j in 0..run.size {
     run[j] < precedence.size and every i in 0..j {

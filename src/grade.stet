@@ -27,7 +27,7 @@ spec fn is_ahead(order: [Item], first: Item, second: Item) -> Bool {
   any j in 0..order.size { order[j] == second and order[..j].has(first) }
 }
 
-spec fn has_no_clash(precedence: Precedence, order: [Item]) -> Bool {
+pub spec fn has_no_clash(precedence: Precedence, order: [Item]) -> Bool {
   every j in 0..order.size {
     every i in 0..j { not precedence.must_precede(order[j], order[i]) }
   }
@@ -183,6 +183,20 @@ fn fit_in(precedence: Precedence, edit order: List<Item>, item: Item, was_early:
 spec fn placing_of(order: [Item]) -> Placing {
   Placing {
     places: range_list(0, order.size).map(item => order.find_where(each => each == item) else 0),
+  }
+}
+
+// A valid order has every item, and also meets the requirements that follow from those stated.
+pub proof fn valid_order_has_no_clash(precedence: Precedence, order: [Item]) {
+  claim if is_valid_order(precedence, order) {
+    has_no_clash(precedence, order) and every item in 0..precedence.size { order.has(item) }
+  }
+
+  if is_valid_order(precedence, order) {
+    pigeonhole_in_range(order, item => item, 0, precedence.size)
+    placing = placing_of(order)
+    prove satisfies(placing, precedence.size, precedence.stated)
+    prove every at, item in order { placing.places[item] == at }
   }
 }
 
