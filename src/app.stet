@@ -2,10 +2,10 @@
 // terminal.
 import ./deck { Deck }
 import ./drill { Drill, cards }
-import ./grade { Grade }
+import ./grade { Grade, are_items, is_grade_for }
 import ./lineup { Lineup }
 import ./names
-import ./precedence { Item }
+import ./precedence { Item, Precedence }
 
 pub type Screen =
   | menu
@@ -25,6 +25,16 @@ pub type App {
   pub typed: Text = "",
   pub readonly refusal: Refusal? = none,
 } where selected < decks.size
+  claim belongs_to(@screen, @decks[@selected].precedence)
+
+// No entry is repeated, and neither entries nor a grade are carried over from another list.
+spec fn belongs_to(screen: Screen, precedence: Precedence) -> Bool {
+  match screen {
+    :recite(entries) => are_items(entries, precedence.size)
+    :review(grade, _) => is_grade_for(grade, precedence)
+    :menu | :study(_) | :drill(_) => true
+  }
+}
 
 pub fn App.new(decks: [Deck]) -> App {
   require not decks.is_empty()
@@ -35,7 +45,7 @@ pub fn App.new(decks: [Deck]) -> App {
 pub fn App.deck(self) -> Frozen<Deck> { @decks[@selected] }
 
 pub fn App.select(edit self, position: Size) {
-  require position < @decks.size
+  require position < @decks.size, @screen is :menu
 
   @selected = position
 }
@@ -48,6 +58,17 @@ pub fn App.recite(edit self) { @go_to(:recite([])) }
 
 // Adds what's typed to the entries, and grades them once every item is there.
 pub fn App.add_entry(edit self) {
+  // Just the item that's named is added, and what's refused leaves the entries as they were.
+  claim if old @screen is :recite(before) {
+    spec after = match names.find(@deck().names, old @typed) {
+      :one(item) if not before.has(item) and not (old @typed).is_blank() => before + [item]
+      else => before
+    }
+
+    (@screen is :recite(entries) and entries == after)
+      or (@screen is :review(grade, _) and grade.entries == after)
+  }
+
   item = @typed_item() else return
   size = @deck().names.size
   :recite(entries) = edit @screen else return
@@ -76,8 +97,14 @@ fn App.check_entries(edit self) {
   if @screen is :recite(entries) { @review(Grade(@deck().precedence, entries)) }
 }
 
-// Plays the grade's animation from its start.
-pub fn App.review(edit self, grade: Grade) {
+// Plays the grade's animation again from its start.
+pub fn App.replay(edit self) {
+  if @screen is :review(grade, _) { @review(grade) }
+}
+
+fn App.review(edit self, grade: Grade) {
+  proved require is_grade_for(grade, @deck().precedence)
+
   @go_to(:review(grade, Lineup(@deck().precedence, grade)))
 }
 
@@ -85,8 +112,8 @@ pub fn App.animate(edit self, step: fn(edit Lineup)) {
   if edit @screen is :review(_, lineup) { step(edit lineup) }
 }
 
-pub fn App.start_drill(edit self, grade: Grade) {
-  @go_to(:drill(Drill(cards(@deck().precedence, grade))))
+pub fn App.start_drill(edit self) {
+  if @screen is :review(grade, _) { @go_to(:drill(Drill(cards(@deck().precedence, grade)))) }
 }
 
 pub fn App.submit_answer(edit self) {
@@ -119,6 +146,8 @@ fn App.typed_item(edit self) -> Item? {
 }
 
 fn App.go_to(edit self, take screen: Screen) {
+  proved require belongs_to(screen, @deck().precedence)
+
   @screen = screen
   @clear_prompt()
 }

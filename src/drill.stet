@@ -100,15 +100,12 @@ fn can_be_adjacent(
   true
 }
 
-// The card's question or its answer names an item that was misplaced or left out.
-spec fn is_about_a_mistake(card: Card, grade: Grade) -> Bool {
-  any item in run_of(card.question, card.answer) {
-    grade.corrected.has(item) and not grade.kept.has(item)
-  }
-}
-
-spec fn has_right_answer(card: Card, precedence: Precedence) -> Bool {
+// The card names an item that was misplaced or left out, and the answer that it shows is accepted.
+spec fn is_fair(card: Card, precedence: Precedence, grade: Grade) -> Bool {
   card.question.accepts(precedence, card.answer)
+    and any item in run_of(card.question, card.answer) {
+      grade.corrected.has(item) and not grade.kept.has(item)
+    }
 }
 
 spec fn asks(cards: [Card], question: Question) -> Bool {
@@ -118,54 +115,30 @@ spec fn asks(cards: [Card], question: Question) -> Bool {
 // Asks for each troublesome item's nearest required neighbors, and then for the item itself. The
 // cards go by kind, so that those about one item are spread out.
 pub fn cards(precedence: Precedence, grade: Grade) -> List<Card> {
-  claim every card in result { is_about_a_mistake(card, grade) }
-
-  // The answer that's shown is never marked wrong.
-  claim if is_valid_order(precedence, grade.corrected) {
-    every card in result { has_right_answer(card, precedence) }
-  }
+  proved require is_valid_order(precedence, grade.corrected)
+  claim every card in result { is_fair(card, precedence, grade) }
 
   // No mistake is passed over, on either side that has a requirement.
-  claim if is_valid_order(precedence, grade.corrected) {
-    every stated in precedence.stated {
-      (grade.kept.has(stated.first) or asks(result, :after(stated.first)))
-        and (grade.kept.has(stated.second) or asks(result, :before(stated.second)))
-    }
+  claim every stated in precedence.stated {
+    (grade.kept.has(stated.first) or asks(result, :after(stated.first)))
+      and (grade.kept.has(stated.second) or asks(result, :before(stated.second)))
   }
 
-  spec is_valid = is_valid_order(precedence, grade.corrected)
   proof valid_order_has_no_clash(precedence, grade.corrected)
-
   var earlier = List<Card>(), later = List<Card>(), own = List<Card>()
   for at, item in grade.corrected {
-    invariant every card in earlier { is_about_a_mistake(card, grade) }
-    invariant every card in later { is_about_a_mistake(card, grade) }
-    invariant every card in own { is_about_a_mistake(card, grade) }
-    invariant if is_valid {
-      every card in earlier { has_right_answer(card, precedence) }
-    }
-
-    invariant if is_valid {
-      every card in later { has_right_answer(card, precedence) }
-    }
-
-    invariant if is_valid {
-      every card in own { has_right_answer(card, precedence) }
-    }
-
-    invariant if is_valid {
-      every stated in precedence.stated {
-        if grade.corrected[..at].has(stated.first) {
-          grade.kept.has(stated.first) or asks(later, :after(stated.first))
-        }
+    invariant every card in earlier { is_fair(card, precedence, grade) }
+    invariant every card in later { is_fair(card, precedence, grade) }
+    invariant every card in own { is_fair(card, precedence, grade) }
+    invariant every stated in precedence.stated {
+      if grade.corrected[..at].has(stated.first) {
+        grade.kept.has(stated.first) or asks(later, :after(stated.first))
       }
     }
 
-    invariant if is_valid {
-      every stated in precedence.stated {
-        if grade.corrected[..at].has(stated.second) {
-          grade.kept.has(stated.second) or asks(earlier, :before(stated.second))
-        }
+    invariant every stated in precedence.stated {
+      if grade.corrected[..at].has(stated.second) {
+        grade.kept.has(stated.second) or asks(earlier, :before(stated.second))
       }
     }
 
@@ -183,27 +156,21 @@ pub fn cards(precedence: Precedence, grade: Grade) -> List<Card> {
 
 // The nearest items in `order` that must come before and after the one at `at`.
 fn required_neighbors(precedence: Precedence, order: [Item], at: Size) -> (Item?, Item?) {
-  require at < order.size
-  claim if is_valid_order(precedence, order) {
-    match result.0 {
-      some(before) => can_be_adjacent(precedence, before, order[at])
-      none => every stated in precedence.stated { stated.second != order[at] }
-    }
+  proved require at < order.size, is_valid_order(precedence, order)
+  claim match result.0 {
+    some(before) => can_be_adjacent(precedence, before, order[at])
+    none => every stated in precedence.stated { stated.second != order[at] }
   }
 
-  claim if is_valid_order(precedence, order) {
-    match result.1 {
-      some(after) => can_be_adjacent(precedence, order[at], after)
-      none => every stated in precedence.stated { stated.first != order[at] }
-    }
+  claim match result.1 {
+    some(after) => can_be_adjacent(precedence, order[at], after)
+    none => every stated in precedence.stated { stated.first != order[at] }
   }
 
   proof valid_order_has_no_clash(precedence, order)
   prove every stated in precedence.stated {
-    if is_valid_order(precedence, order) {
-      (stated.second != order[at] or order[..at].has(stated.first))
-        and (stated.first != order[at] or order[at..].has(stated.second))
-    }
+    (stated.second != order[at] or order[..at].has(stated.first))
+      and (stated.first != order[at] or order[at..].has(stated.second))
   } by {
     prove order.has(stated.first) and order.has(stated.second)
   }

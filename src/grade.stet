@@ -44,6 +44,15 @@ pub spec fn is_valid_order(precedence: Precedence, order: [Item]) -> Bool {
     }
 }
 
+// What the rest of the program relies on, when it's given a grade and its list separately.
+pub spec fn is_grade_for(grade: Grade, precedence: Precedence) -> Bool {
+  is_valid_order(precedence, grade.corrected)
+    // Every item has a fault, apart from the entries that stay.
+    and every item in 0..precedence.size {
+      (grade.fault(precedence, item) is none) == grade.kept.has(item)
+    }
+}
+
 pub fn Grade.new(precedence: Precedence, entries: [Item]) -> Grade {
   require every j in 0..entries.size {
     entries[j] < precedence.size and every i in 0..j { entries[i] != entries[j] }
@@ -51,12 +60,7 @@ pub fn Grade.new(precedence: Precedence, entries: [Item]) -> Grade {
 
   claim result.entries == entries
   claim result.is_perfect() == is_valid_order(precedence, entries)
-  claim is_valid_order(precedence, result.corrected)
-
-  // Every item has a fault, apart from the entries that stay.
-  claim every item in 0..precedence.size {
-    (result.fault(precedence, item) is none) == result.kept.has(item)
-  }
+  claim is_grade_for(result, precedence)
 
   // No valid order can be reached by moving fewer entries.
   claim every placing: Placing {
@@ -188,16 +192,13 @@ spec fn placing_of(order: [Item]) -> Placing {
 
 // A valid order has every item, and also meets the requirements that follow from those stated.
 pub proof fn valid_order_has_no_clash(precedence: Precedence, order: [Item]) {
-  claim if is_valid_order(precedence, order) {
-    has_no_clash(precedence, order) and every item in 0..precedence.size { order.has(item) }
-  }
+  require is_valid_order(precedence, order)
+  claim has_no_clash(precedence, order) and every item in 0..precedence.size { order.has(item) }
 
-  if is_valid_order(precedence, order) {
-    pigeonhole_in_range(order, item => item, 0, precedence.size)
-    placing = placing_of(order)
-    prove satisfies(placing, precedence.size, precedence.stated)
-    prove every at, item in order { placing.places[item] == at }
-  }
+  pigeonhole_in_range(order, item => item, 0, precedence.size)
+  placing = placing_of(order)
+  prove satisfies(placing, precedence.size, precedence.stated)
+  prove every at, item in order { placing.places[item] == at }
 }
 
 // By induction on `done`, where the first `done` entries include `found` of those selected.

@@ -133,10 +133,10 @@ fn show_review(edit app: App, grade: Grade, lineup: Lineup) {
       app.animate((edit waiting) => waiting.send_next())
     }
     :settled if grade.is_perfect() => offer_another_try(edit app)
-    :settled => if ui.is_pressed(:enter, help: "questions") { app.start_drill(grade) }
+    :settled => if ui.is_pressed(:enter, help: "questions") { app.start_drill() }
   }
 
-  if not grade.is_perfect() and ui.is_pressed(:char('r'), help: "replay") { app.review(grade) }
+  if not grade.is_perfect() and ui.is_pressed(:char('r'), help: "replay") { app.replay() }
 }
 
 fn show_row(deck: Deck, at: Size, row: Row, is_placed: Bool) {
