@@ -31,7 +31,7 @@ pub type App {
 spec fn belongs_to(screen: Screen, precedence: Precedence) -> Bool {
   match screen {
     :recite(entries) => are_items(entries, precedence.size)
-    :review(grade, _) => is_grade_for(grade, precedence)
+    :review(grade, lineup) => is_grade_for(grade, precedence) and lineup.goal == grade.corrected
     :menu | :study(_) | :drill(_) => true
   }
 }

@@ -230,7 +230,7 @@ proof fn selecting_is_filtering(
   }
 }
 
-proof fn counting_the_rest(order: [Item], entries: [Item]) {
+pub proof fn counting_the_rest(order: [Item], entries: [Item]) {
   require are_items(order, order.size), are_items(entries, order.size)
   claim order.count(item => not entries.has(item)) == order.size - entries.size
 

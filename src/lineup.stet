@@ -1,6 +1,6 @@
 // The animation of a grade. The troublesome items step out of line together, and then each in turn
 // walks to its place and steps back in.
-import ./grade { Fault, Grade }
+import ./grade { Fault, Grade, are_items, counting_the_rest, is_grade_for }
 import ./precedence { Item, Precedence }
 
 // How far out of line an item steps, in columns.
@@ -11,17 +11,90 @@ pub data Row { item: Item, place: Size, fault: Fault?, indent: Size = 0 }
 
 pub type Phase = stepping_out | waiting | walking(at: Size) | settled
 
-pub type Lineup { pub readonly rows: List<Row>, pub readonly phase: Phase }
+// `goal` is the corrected order.
+pub type Lineup {
+  pub readonly rows: List<Row>,
+  pub readonly phase: Phase,
+  pub readonly goal: ProofOnly<List<Item>>,
+}
+  // Every item has one row.
+  claim @rows.size == @goal.size and @rows.all_distinct(row => row.place)
+  claim every row in @rows { row.place < @goal.size and @goal[row.place] == row.item }
+  // A row with no fault never steps out.
+  claim every row in @rows { row.fault is not none or row.indent == 0 }
+  // The rows that are in line are always in their corrected order, and in the end they all are.
+  claim every j in 0..@rows.size {
+    every i in 0..j {
+      if is_in_line(@rows[i], @phase) and is_in_line(@rows[j], @phase) {
+        @rows[i].place < @rows[j].place
+      }
+    }
+  }
+  claim if @phase is :walking(at) { at < @rows.size and @rows[at].indent > 0 }
+  claim if @phase is :settled {
+    every at, row in @rows { row.indent == 0 and row.item == @goal[at] }
+  }
+  claim every method { @goal == old @goal }
+
+spec fn is_in_line(row: Row, phase: Phase) -> Bool {
+  if phase is :stepping_out { row.fault is none } else { row.indent == 0 }
+}
 
 // Starts with the entries as they were typed, and the forgotten items below them.
 pub fn Lineup.new(precedence: Precedence, grade: Grade) -> Lineup {
-  forgotten = grade.corrected.filter(item => not grade.entries.has(item))
-  rows = (grade.entries + forgotten).map(item => {
+  proved require is_grade_for(grade, precedence)
+  claim result.goal == grade.corrected
+  claim every at, entry in grade.entries { at < result.rows.size and result.rows[at].item == entry }
+  claim every row in result.rows { row.fault == grade.fault(precedence, row.item) }
+
+  order = starting_order(grade)
+  rows = order.map(item => {
     place = grade.corrected.find(item) else panic("the corrected order has every item")
     Row { item, place, fault: grade.fault(precedence, item) }
   })
 
-  Lineup { rows, phase: if grade.is_perfect() { :settled } else { :stepping_out } }
+  prove every at, row in rows {
+    row.item == order[at]
+      and row.indent == 0
+      and row.place < rows.size
+      and grade.corrected[row.place] == row.item
+  }
+
+  prove every row in rows { row.fault == grade.fault(precedence, row.item) }
+  prove every row in rows { (row.fault is none) == grade.kept.has(row.item) }
+  prove rows.all_distinct(row => row.place)
+  prove every j in 0..rows.size {
+    every i in 0..j {
+      if rows[i].fault is none and rows[j].fault is none { rows[i].place < rows[j].place }
+    }
+  } by {
+    kept_in_order(order, grade.corrected, grade.kept, i, j, rows[i].place, rows[j].place)
+  }
+
+  prove if grade.is_perfect() {
+    order == grade.corrected and every row in rows { row.fault is none }
+  }
+
+  Lineup {
+    rows,
+    phase: if grade.is_perfect() { :settled } else { :stepping_out },
+    goal: proof_only(grade.corrected),
+  }
+}
+
+fn starting_order(grade: Grade) -> List<Item> {
+  claim result.size == grade.corrected.size and are_items(result, result.size)
+  claim grade.entries.is_prefix_of(result)
+  claim result.filter(item => grade.kept.has(item)) == grade.kept
+
+  forgotten = grade.corrected.filter(item => not grade.entries.has(item))
+  proof counting_the_rest(grade.corrected, grade.entries)
+  prove grade.corrected.all_distinct(item => item)
+  prove forgotten.all_distinct(item => item)
+  prove every item in forgotten { item < grade.corrected.size and not grade.entries.has(item) }
+  prove every item in grade.kept { grade.entries.has(item) }
+  prove forgotten.filter(item => grade.kept.has(item)).size == 0
+  grade.entries + forgotten
 }
 
 pub fn Lineup.is_moving(self) -> Bool { @phase is :stepping_out | :walking(_) }
@@ -33,7 +106,20 @@ pub fn Lineup.focus(self) -> Size? {
 
 // Starts the walk of the first item that's out of line.
 pub fn Lineup.send_next(edit self) {
-  @phase = if @rows.find_where(row => row.indent > 0) is some(at) { :walking(at) } else { :settled }
+  require @phase is :waiting
+
+  @phase = next_walk(@rows)
+}
+
+fn next_walk(rows: [Row]) -> Phase {
+  claim if result is :settled
+      and rows.all(row => row.place < rows.size)
+      and is_rising(rows.map(row => row.place)) {
+    every at, row in rows { row.place == at }
+  }
+
+  proof rising_places(rows.map(row => row.place))
+  if rows.find_where(row => row.indent > 0) is some(at) { :walking(at) } else { :settled }
 }
 
 pub fn Lineup.tick(edit self) {
@@ -50,6 +136,8 @@ pub fn Lineup.skip(edit self) {
 }
 
 fn Lineup.step_out(edit self) {
+  proved require @phase is :stepping_out
+
   for edit row in @rows {
     if row.fault is not none { row.indent += 1 }
   }
@@ -57,9 +145,10 @@ fn Lineup.step_out(edit self) {
   if @rows.all(row => row.fault is none or row.indent == full_indent) { @phase = :waiting }
 }
 
-// The rows that are in line are always in their corrected order, so the nearest show which way to
-// go.
+// The nearest rows that are in line show which way to go.
 fn Lineup.walk(edit self, at: Size) {
+  proved require @phase == :walking(at)
+
   place = @rows[at].place
   if @rows[..at].last_where(row => row.indent == 0) is some(above) and above.place > place {
     @rows.swap(at, at - 1)
@@ -69,6 +158,67 @@ fn Lineup.walk(edit self, at: Size) {
     @phase = :walking(at + 1)
   } else {
     @rows[at].indent -= 1
-    if @rows[at].indent == 0 { @send_next() }
+    if @rows[at].indent == 0 { @phase = next_walk(@rows) }
   }
+}
+
+// For proofs: as many rising places as there are rows can only be 0, 1, 2 and so on.
+spec fn is_rising(places: [Size]) -> Bool {
+  every j in 0..places.size {
+    every i in 0..j { places[i] < places[j] }
+  }
+}
+
+proof fn rising_places(places: [Size]) {
+  claim if is_rising(places) and every place in places { place < places.size } {
+    every at, place in places { place == at }
+  }
+
+  if is_rising(places) and every place in places { place < places.size } {
+    prove every at in 0..places.size { places[at] >= at }
+    prove every back in 0..places.size { places[places.size - 1 - back] <= places.size - 1 - back }
+  }
+}
+
+// Two items that stay, at `i` and `j` in one order, are the same way around at `a` and `b` in the
+// other.
+proof fn kept_in_order(
+  said: [Item],
+  corrected: [Item],
+  kept: [Item],
+  i: Int,
+  j: Int,
+  a: Int,
+  b: Int,
+) {
+  require are_items(corrected, corrected.size)
+  require said.filter(item => kept.has(item)) == kept,
+    corrected.filter(item => kept.has(item)) == kept
+  require 0 <= i < j < said.size, kept.has(said[i]), kept.has(said[j])
+  require 0 <= a < corrected.size,
+    0 <= b < corrected.size,
+    corrected[a] == said[i],
+    corrected[b] == said[j]
+  claim a < b
+
+  prove corrected.all_distinct(item => item)
+  prove kept.all_distinct(item => item)
+
+  rank_among(said, kept, i, j)
+  rank_among(said, kept, j, said.size)
+  rank_among(corrected, kept, a, corrected.size)
+  rank_among(corrected, kept, b, corrected.size)
+  if b < a { rank_among(corrected, kept, b, a) }
+}
+
+// An item that stays is found in `kept` by counting those before it.
+proof fn rank_among(order: [Item], kept: [Item], at: Int, end: Int) {
+  require 0 <= at < end <= order.size, kept.has(order[at])
+
+  spec rank = order[..at].count(item => kept.has(item))
+  claim rank < order[..end].count(item => kept.has(item))
+  claim order.filter(item => kept.has(item)).get(rank) == order[at]
+
+  prove order == order[..at] + [order[at]] + order[at + 1..]
+  prove order[..end] == order[..at] + [order[at]] + order[at + 1..end]
 }

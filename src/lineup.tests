@@ -10,7 +10,7 @@ test "just the troublesome items step out, and they end in the corrected order" 
     expect row.indent == if grade.kept.has(row.item) { 0 } else { full_indent }
   }
 
-  lineup.send_next()
+  if not grade.is_perfect() { lineup.send_next() }
   while lineup.is_moving() {
     lineup.tick()
     expect lineup.rows.filter(row => row.indent == 0).map(row => row.place).is_sorted()
