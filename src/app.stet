@@ -134,6 +134,11 @@ pub fn App.dismiss_verdict(edit self) {
 
 // Returns the item that's typed. If there's text that doesn't name one, it sets the refusal.
 fn App.typed_item(edit self) -> Item? {
+  // A name that's typed in full is never taken for another item, or refused.
+  claim every item, name in @deck().names {
+    if names.key(name) == names.key(@typed) and not @typed.is_blank() { result == item }
+  }
+
   @refusal = none
   if @typed.is_blank() { return none }
   match names.find(@deck().names, @typed) {

@@ -1,10 +1,14 @@
 // A list to practice, and the format of its file, which README.md describes.
 import unicode
-import ./names
+import ./names { have_distinct_keys }
 import ./precedence { Circle, Item, Precedence, Requirement }
 
-pub data Deck { title: Text, names: List<Text>, precedence: Precedence }
-  where 0 < names.size == precedence.size
+pub type Deck {
+  pub readonly title: Text,
+  pub readonly names: List<Text>,
+  pub readonly precedence: Precedence,
+} where 0 < names.size == precedence.size
+  claim have_distinct_keys(@names)
 
 // `line` is the one that says that this item comes before the next in the circle.
 pub data Link { name: Text, line: Int }
@@ -36,6 +40,8 @@ type Draft {
   lines: Map<Requirement, Int> = Map(),
   last_group: List<Item> = [],
 }
+  claim every item, name in @names { @items_by_key.get(names.key(name)) == item }
+  claim every key, item in @items_by_key { item < @names.size and names.key(@names[item]) == key }
 
 pub fn parse(text: Str, default_title: Str) -> Deck {
   var draft = Draft {}, title = default_title
@@ -80,6 +86,9 @@ fn Draft.add_line(edit self, text: Str, line: Int) {
 
 // Adds the item if it's new.
 fn Draft.item_named(edit self, written: Str, line: Int) -> Item {
+  claim if succeeds { result < @names.size }
+  claim (old @names).is_prefix_of(@names)
+
   name = unicode.words(written).join(" ")
   if name.is_empty() { fail Problem.missing_item(line) }
   item = @items_by_key.get_or_insert(names.key(name), @names.size)

@@ -7,9 +7,24 @@ pub type Match = one(Item) | several | nothing
 // Names with the same key are the same item.
 pub fn key(name: Str) -> Text { unicode.name_key(unicode.words(name).join(" ")) }
 
+pub spec fn have_distinct_keys(names: [Text]) -> Bool {
+  every j in 0..names.size {
+    every i in 0..j { key(names[i]) != key(names[j]) }
+  }
+}
+
 // Takes the first of these that fits any name: the whole name, all of its words, some of its words,
 // and then the last two again with a typo allowed in each word.
 pub fn find(names: [Text], typed: Str) -> Match {
+  claim if result is :one(item) { item < names.size }
+
+  // A name that's typed in full is that item, however near the others are.
+  claim if have_distinct_keys(names) {
+    every item, name in names {
+      if key(name) == key(typed) { result is :one(found) and found == item }
+    }
+  }
+
   typed_key = key(typed)
   if names.find_where(name => key(name) == typed_key) is some(item) { return :one(item) }
 

@@ -1,3 +1,5 @@
+import random
+
 const steps: List<Text> = ["Unlock the door", "Turn off the alarm", "Turn on the lights", "Café"]
 
 test "case, spacing and punctuation don't matter" {
@@ -38,5 +40,116 @@ test "names that differ only in symbols are told apart" {
 test "a name typed in full finds that item" (names: List<Text>) {
   for name in names {
     expect find(names, name) is :one(item) and key(names[item]) == key(name)
+  }
+}
+
+// Most of these are within a slip of another, or differ from it only in symbols.
+const near_words: List<Text> = [
+  "Henry", "Henri", "VII", "VIII", "XVII", "XVIII", "form", "from", "for", "1066", "1067", "cafe",
+  "café", "C", "C++", "C#",
+]
+
+// One to three words, all from one short stretch of `near_words`.
+fn near_name(edit rng: random.Rng, start: Size) -> Text {
+  List
+    .filled_by(rng.between(1, 3), _ => near_words[(start + rng.below(5)) % near_words.size])
+    .join(" ")
+}
+
+fn near_names(edit rng: random.Rng, start: Size) -> List<Text> {
+  Set.of(List.filled_by(rng.between(2, 10), _ => near_name(edit rng, start))).keys()
+}
+
+test "a name typed in full finds that item among names that are nearly the same" (seed: u64) {
+  var rng = random.new(seed)
+  start = rng.below(near_words.size)
+  names = near_names(edit rng, start)
+  for item, name in names {
+    for typed in [
+      name,
+      unicode.upper(name),
+      " {name.replace(" ", "\u{a0} ")} ",
+      name.replace("é", "e\u{301}"),
+    ] {
+      expect find(names, typed) == :one(item)
+    }
+  }
+}
+
+test "kings with nearly the same name are told apart" {
+  kings: List<Text> = ["Henry VIII", "Henry VII", "Henry VI", "Louis XVIII", "Louis XVII"]
+  item = each(0..5)
+  expect find(kings, kings[item] + each("", ".")) == :one(item)
+}
+
+// Makes every slip in turn, and sees if one of them gives the attempt.
+fn is_one_slip(word: Str, attempt: Str) -> Bool {
+  (right, typed) = (word.char_list(), attempt.char_list())
+  if right.size < 4 or right.any(char => char.is_digit()) { return false }
+  for at in 0..=right.size {
+    (head, tail) = (copy right[..at], copy right[at..])
+    for char in typed {
+      if head + [char] + tail == typed { return true }
+      if tail.size >= 1 and head + [char] + tail[1..] == typed { return true }
+    }
+
+    if tail.size >= 1 and head + tail[1..] == typed { return true }
+    if tail.size >= 2 and head + [tail[1], tail[0]] + tail[2..] == typed { return true }
+  }
+
+  false
+}
+
+fn spellings(size: Size) -> List<Text> {
+  if size == 0 { return [""] }
+  spellings(size - 1).flat_map(start => ["a", "b", "é"].map(letter => start + letter))
+}
+
+test "exactly the words that are one slip away are forgiven" {
+  attempts = spellings(each(2..7))
+  for word in spellings(3) + spellings(4) {
+    for attempt in attempts { expect is_typo(word, attempt) == is_one_slip(word, attempt) }
+  }
+}
+
+// Whether leaving out some of the name's words can give those that were typed.
+fn can_give(name: [Text], typed: [Text], allows_slips: Bool) -> Bool {
+  if typed.is_empty() { return true }
+  any at, word in name {
+    (word == typed[0] or (allows_slips and is_one_slip(word, typed[0])))
+      and can_give(name[at + 1..], typed[1..], allows_slips)
+  }
+}
+
+// The rules in README.md and NOTES.md, for names that are made of `near_words`.
+fn find_plainly(names: [Text], typed: Str) -> Match {
+  if names.find_where(name => name == typed) is some(item) { return :one(item) }
+  typed_words = plain_words(typed)
+  for (allows_slips, needs_all) in [(false, true), (false, false), (true, true), (true, false)] {
+    var found = List<Item>()
+    for item, name in names {
+      name_words = plain_words(name)
+      if needs_all and name_words.size != typed_words.size { continue }
+      if can_give(name_words, typed_words, allows_slips) { found.push(item) }
+    }
+
+    if found is [item] { return :one(item) }
+    if found.size > 1 { return :several }
+  }
+
+  :nothing
+}
+
+fn plain_words(name: Str) -> List<Text> {
+  name.replace("+", "").replace("#", "").words().map(word => word.lower_ascii())
+}
+
+test "part of a name, or one with slips, is taken for the only item that fits it best" (seed: u64) {
+  var rng = random.new(seed)
+  start = rng.below(near_words.size)
+  names = near_names(edit rng, start)
+  for _ in 0..20 {
+    typed = near_name(edit rng, start)
+    expect find(names, typed) == find_plainly(names, typed)
   }
 }
