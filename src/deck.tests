@@ -1,3 +1,6 @@
+import random
+import ./models { closure }
+
 fn stated(text: Str) -> Text {
   deck = parse(text, "")
   deck.precedence.stated.map(each => "{deck.names[each.first]}<{deck.names[each.second]}").join(" ")
@@ -64,4 +67,140 @@ test "an item that's repeated in a chain makes a circle" {
 test "any mix of the format's marks is read or refused" (choices: List<u8>) {
   pieces = ["a", "B", "b", "é", " ", "->", "→", "|", "\n", "#", "title:"]
   _ = complaint(choices.map(choice => pieces[choice % pieces.size]).join(""))
+}
+
+// The rest of these tests draw what a file should say, write it in any of the ways that the format
+// allows, and expect to read that back.
+
+// Each row has the ways to write one item. Some come close to the format's own marks.
+const spellings: List<List<Text>> = [
+  ["Henry VII", "henry  vii"],
+  ["Henry VIII", "HENRY\tVIII"],
+  ["C#", "c#"],
+  ["C", "c"],
+  ["Café", "CAFE\u{301}"],
+  ["Subtitle: x > y", "subtitle:\u{a0}X > Y"],
+  ["Title page", "title page"],
+  ["- 1 -", "-  1  -"],
+]
+
+const skipped_lines: List<Text> = ["", " \t", "# C -> C#", "  #C", "title: C -> Café", "TITLE:"]
+
+// `first` and `second` are rows of `spellings`.
+data Statement { first: Item, second: Item, line: Int }
+
+// `shown` has the name that each row should be shown by, in the order that they first appear.
+type Writer {
+  rng: random.Rng,
+  lines: List<Text> = [],
+  shown: Map<Item, Text> = Map(),
+  statements: List<Statement> = [],
+}
+
+fn Writer.pick(edit self, choices: [Text]) -> Text { choices[@rng.below(choices.size)] }
+
+fn Writer.write(edit self, text: Str) {
+  padding = @pick(["", " ", "\t ", "\u{a0}"])
+  @lines[@lines.size - 1].add(padding + text)
+}
+
+fn Writer.start_line(edit self) {
+  while @rng.chance(0.3) { @lines.push(@pick(skipped_lines)) }
+  @lines.push("")
+}
+
+fn Writer.write_chain(edit self, groups: [List<Item>]) {
+  @start_line()
+  for at, group in groups {
+    if at > 0 {
+      if @rng.chance(0.3) { @start_line() }
+      @write(@pick([" ->", "→"]))
+      for first in groups[at - 1] {
+        for second in group {
+          @statements.push(Statement { first, second, line: @lines.size })
+        }
+      }
+    }
+
+    for position, row in group {
+      if position > 0 { @write("|") }
+      spelling = @pick(spellings[row])
+      @write(spelling)
+      _ = @shown.get_or_insert(
+        row,
+        spelling.replace("  ", " ").replace("\t", " ").replace("\u{a0}", " "),
+      )
+    }
+  }
+}
+
+// Most chains follow one hidden order, so that only some files have a circle.
+fn written(seed: u64) -> Writer {
+  var rng = random.new(seed), order = List.filled_by(spellings.size, row => Item(row))
+  rng.shuffle(edit order)
+  var writer = Writer { rng: random.new(rng.next()) }
+  for _ in 0..rng.between(1, 5) {
+    var rows = order.filter(row => row == order[0] or rng.chance(0.5)), groups = List<List<Item>>()
+    if rng.chance(0.2) { rng.shuffle(edit rows) }
+    for row in rows {
+      if groups.is_empty() or rng.chance(0.7) { groups.push([]) }
+      groups[groups.size - 1].push(row)
+    }
+
+    writer.write_chain(groups)
+  }
+
+  writer
+}
+
+fn Writer.text(edit self) -> Text {
+  ending = @pick(["\n", "\r\n"])
+  @pick(["", "\u{feff}"]) + @lines.join(ending) + @pick(["", ending])
+}
+
+fn Writer.has_circle(self) -> Bool {
+  requirements = @statements.map(each => Requirement { first: each.first, second: each.second })
+  leads = closure(spellings.size, requirements)
+  any row in 0..spellings.size { leads[row][row] }
+}
+
+fn Writer.first_line_saying(self, first: Str, second: Str) -> Int? {
+  @statements.first_where(
+    each => @shown[each.first] == first and @shown[each.second] == second
+  )?.line
+}
+
+test "a file's items and requirements are those that it states, or its circle is its own" (
+  seed: u64,
+) {
+  var writer = written(seed)
+  deck = parse(writer.text(), "") catch :circle(links) {
+    expect writer.has_circle()
+    expect 0 < links.size == Set.of(links.map(link => link.name)).size
+    drawn = Problem.circle(links).explain().lines()
+    expect drawn.size == 2 * links.size + 3
+    for at, link in links {
+      expect writer.first_line_saying(link.name, links[(at + 1) % links.size].name) == link.line
+      expect drawn[2 * at + 2].ends_with(" {link.name}")
+      expect drawn[2 * at + 3].ends_with("(line {link.line})")
+    }
+
+    return
+  }
+
+  expect not writer.has_circle()
+  expect deck.names == writer.shown.values()
+  read = deck.precedence.stated.map(each => (deck.names[each.first], deck.names[each.second]))
+  meant = writer.statements.map(each => (writer.shown[each.first], writer.shown[each.second]))
+  expect read == Set.of(meant).keys()
+}
+
+test "a mark with no item after it is reported on its own line" (seed: u64) {
+  var writer = written(seed)
+  listing = List
+    .filled_by(writer.lines.size, at => at)
+    .filter(at => not skipped_lines.has(writer.lines[at]))
+  at = listing[writer.rng.below(listing.size)]
+  writer.lines[at].add(writer.pick([" ->", "→ ", "|", " -> -> C", "| | C", " -> | C"]))
+  expect parse(writer.text(), "") fails :missing_item(line) and line == at + 1
 }
