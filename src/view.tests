@@ -1,4 +1,6 @@
 // A Session runs the view with no terminal.
+import random
+import ./models { Puzzle, fewest_moves, is_before, small_size, valid_orders }
 import ./samples
 
 const up = "\x1b[A"
@@ -176,4 +178,205 @@ test "a short screen shows the latest entries" {
   for name in ["Mercury", "Venus", "Earth", "Mars", "Jupiter"] {
     expect player.press("{name}\r").contains(name)
   }
+}
+
+// The rest of these tests play drawn lists by their keys, read the screen as a user would, and
+// judge what it says by trying every order.
+
+const trees: List<Text> = ["Ash", "Birch", "Cedar", "Elm", "Fir"]
+
+fn tree_named(name: Str) -> Item {
+  trees.find_where(tree => tree == name) else panic("{name} is a tree")
+}
+
+// Loads the puzzle's list from its text, after another list, and selects it.
+fn Player.with_list(puzzle: Puzzle) -> Player {
+  lines = puzzle.precedence.stated.map(each => "{trees[each.first]} -> {trees[each.second]}")
+  decks = [samples.decks()[0], deck.parse((trees + lines).join("\n"), "Trees")]
+  var player = Player { ..Player(), app: App(decks) }
+  player.press(down)
+  player
+}
+
+fn Player.say(edit self, entries: [Item]) -> ignorable Text {
+  @press("\r")
+  for entry in entries { @press("{trees[entry]}\r") }
+  @press(if entries.size < small_size { "\t" } else { "" })
+}
+
+// Presses Enter until the bottom row offers something else than the animation.
+fn Player.settle(edit self) -> ignorable Text {
+  while ["enter skip", "enter put them in place"].any(help => @press("").contains(help)) {
+    @press("\r")
+  }
+
+  @press("")
+}
+
+// The lines inside the panel that aren't blank.
+fn panel_lines(screen: Str) -> List<Text> {
+  screen.lines().filter_map(line => {
+    inside = try (try line.strip_prefix("│")).strip_suffix("│")
+    if inside.is_blank() { none } else { "{inside.trim()}" }
+  })
+}
+
+// `column` is how far the mark is from the row's number.
+data ShownRow { mark: Text, column: Int, item: Item, note: Text }
+
+fn shown_rows(screen: Str) -> List<ShownRow> {
+  var rows = List<ShownRow>()
+  for line in panel_lines(screen)[1..] {
+    rest = line.strip_prefix("{rows.size + 1}") else panic("{line} has the next number")
+    words = rest.words().list()
+    rows.push(ShownRow {
+      mark: words[0],
+      column: rest.size - rest.trim_start().size,
+      item: tree_named(words[1]),
+      note: words[2..].join(" "),
+    })
+  }
+
+  rows
+}
+
+fn always_precedes(orders: [List<Item>], first: Item, second: Item) -> Bool {
+  orders.all(order => is_before(order, first, second))
+}
+
+test "the review's counts, marks and notes are true of what was typed" (seed: u64) {
+  puzzle = Puzzle(seed)
+  (entries, orders) = (puzzle.entries, valid_orders(puzzle.precedence.stated))
+  var player = Player.with_list(puzzle)
+  player.say(entries)
+  screen = player.wait(10)
+
+  (misplaced, left_out) = (fewest_moves(orders, entries), small_size - entries.size)
+  counts = "{entries.size - misplaced} in order, {misplaced} misplaced, {left_out} left out"
+  expect panel_lines(screen)[0]
+    == if orders.has(entries) {
+      "All in order!"
+    } else {
+      counts.replace(", 0 misplaced", "").replace(", 0 left out", "")
+    }
+
+  rows = shown_rows(screen)
+  expect rows.map(row => row.item).sorted() == [0, 1, 2, 3, 4]
+  expect rows[..entries.size].map(row => row.item) == entries
+  staying = rows.filter(row => row.mark == "│").map(row => row.item)
+  expect staying.size == entries.size - misplaced
+  expect orders.any(order => order.filter(item => staying.has(item)) == staying)
+  for row in rows {
+    // The entries that stay and that this one has to pass, downward or upward.
+    below = staying.filter(
+      other => is_before(entries, row.item, other) and always_precedes(orders, other, row.item)
+    )
+    above = staying.filter(
+      other => is_before(entries, other, row.item) and always_precedes(orders, row.item, other)
+    )
+    expect "{row.mark} {row.note}" == match (below.last(), above.first()) {
+      (some(other), _) => "↓ (belongs after {trees[other]})"
+      (_, some(other)) => "↑ (belongs before {trees[other]})"
+      else => if entries.has(row.item) { "│ " } else { "+ (left out)" }
+    }
+
+    expect row.column == if staying.has(row.item) { 2 } else { 8 }
+  }
+
+  settled = shown_rows(player.settle())
+  order = settled.map(row => row.item)
+  expect orders.has(order) and order.filter(item => staying.has(item)) == staying
+  for row in rows {
+    note = match row.mark {
+      "↓" => "(was too early)"
+      "↑" => "(was too late)"
+      "+" => "(was left out)"
+      else => ""
+    }
+
+    expect settled.has(ShownRow { mark: "│", column: 2, item: row.item, note })
+  }
+}
+
+// The items that the question on the screen puts side by side, with none for the blank.
+fn shown_question(screen: Str) -> List<Item?>? {
+  [_, question, chain, ..] = panel_lines(screen) else return none
+  place = try question.strip_prefix("What comes ")
+  run: List<Item?> = match place.trim_suffix("?").words().list() {
+    ["just", "before", name] => [none, tree_named(name)]
+    ["just", "after", name] => [tree_named(name), none]
+    ["between", first, "and", last] => [tree_named(first), none, tree_named(last)]
+    else => panic("{question} is one of the three kinds")
+  }
+
+  expect chain == run.map(item => if item is some(known) { trees[known] } else { "?" }).join(" → ")
+  run
+}
+
+fn fits(orders: [List<Item>], question: [Item?], answer: Item) -> Bool {
+  run = question.map(item => item else answer)
+  orders.any(order => order.find(run[0]) is some(at) and order[at..].first_items(run.size) == run)
+}
+
+test "the questions on the screen are about the marked rows, and are marked as they read" (
+  seed: u64,
+) {
+  puzzle = Puzzle(seed)
+  orders = valid_orders(puzzle.precedence.stated)
+  var player = Player.with_list(puzzle), rng = random.new(seed)
+  marked =
+    shown_rows(player.say(puzzle.entries)).filter(row => row.mark != "│").map(row => row.item)
+  if marked.is_empty() { return }
+
+  player.settle()
+  player.press("\r")
+  var answered = List<List<Item?>>(), missed = List<List<Item?>>()
+  while shown_question(player.press("")) is some(question) {
+    expect not answered.has(question)
+    expect panel_lines(player.press(""))[0].starts_with("{answered.size} of ")
+    expect marked.any(item => question.has(item) or fits(orders, question, item))
+
+    // The first try is a guess, and the second is right.
+    var answer = rng.below(small_size)
+    if missed.has(question) {
+      answer = List
+          .filled_by(small_size, item => item)
+          .first_where(item => fits(orders, question, item))
+        else panic("the question has an answer")
+    }
+
+    screen = player.press("{trees[answer]}\r")
+    if fits(orders, question, answer) {
+      answered.push(question)
+      expect screen.contains("Right: {trees[answer]}.") or any item, tree in trees {
+        screen.contains("Right. {tree} can go there too.")
+          and item != answer
+          and fits(orders, question, item)
+      }
+    } else {
+      missed.push(question)
+      expect screen.contains("Not {trees[answer]}.")
+      shown = panel_lines(screen)[2].split_text(" → ").map(name => tree_named(name))
+      blank = question.find_where(item => item is none) else panic("a question has a blank")
+      expect shown == question.map(item => item else shown[blank])
+      expect fits(orders, question, shown[blank])
+      player.press("\r")
+    }
+  }
+
+  expect missed.all(question => answered.has(question))
+  expect panel_lines(player.press(""))[0] == "{answered.size} of {answered.size} answered"
+  for item in marked {
+    is_constrained = puzzle.precedence.stated.any(each => each.first == item or each.second == item)
+    expect answered.any(question => question.has(item)) == is_constrained
+  }
+}
+
+test "the order to study is a valid one, and is called the only one just when it is" (seed: u64) {
+  puzzle = Puzzle(seed)
+  orders = valid_orders(puzzle.precedence.stated)
+  var player = Player.with_list(puzzle)
+  lines = panel_lines(player.press("s"))
+  expect (lines[0] == "This is the order.") == (orders.size == 1)
+  expect orders.has(lines[1..].map(line => tree_named(line.words().list()[1])))
 }
