@@ -65,3 +65,16 @@ test "a missing file is reported" {
   Env.arguments = ["lost.txt"]
   expect main() == 1 and Stderr.bytes == "say-them: lost.txt: no such file or folder\n"
 }
+
+test "one rejected file stops the program, wherever it's named" {
+  run_as_written()
+  (contents, complaint) = each(
+    ("# Nothing yet", "it has no items"),
+    ("Wash\nDry ->", "line 2: each -> and | needs an item on both sides"),
+  )
+  Fs.files["good.txt"] = copy "Wash -> Dry".bytes
+  Fs.files["bad.txt"] = copy contents.bytes
+  Env.arguments = if each(true, false) { ["good.txt", "bad.txt"] } else { ["bad.txt", "good.txt"] }
+  expect main() == 1 and Stdout.out.is_empty()
+  expect Stderr.bytes == "say-them: bad.txt: {complaint}\n"
+}

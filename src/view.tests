@@ -148,6 +148,20 @@ test "an answer that names no item isn't a miss" {
   expect screen.contains("isn't on this list") and screen.contains("? → Neptune")
 }
 
+test "an answer that fits several items isn't a miss" {
+  var player = Player()
+  player.press("{to_shop}\rsign\rdoor\ralarm\rlights\rtill\rsweep\rcoffee\r{to_questions}")
+  screen = player.press("the\r")
+  expect screen.contains("more than one item") and screen.contains("? → Flip the sign")
+}
+
+test "names that are nearly the same are each taken as typed" {
+  list = "Henry VII -> Henry VIII -> C -> C++ -> C# -> Café -> Cafe"
+  var player = Player { ..Player(), app: App([deck.parse(list, "")]) }
+  player.press("\rhenry viii\rhenry vii\rc#\rc++\rcafe\rcafé\r")
+  expect player.app.screen is :recite([1, 0, 4, 3, 6, 5])
+}
+
 test "an answer from another valid order is right" {
   var player = Player()
   player.press("{to_shop}\rsign\rdoor\ralarm\rlights\rtill\rsweep\rcoffee\r{to_questions}")
