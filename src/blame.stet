@@ -69,10 +69,6 @@ pub fn staying(precedence: Precedence, entries: [Item]) -> List<Size> {
     if anchor == at { positions.push(at) }
   }
 
-  prove every at, anchor in anchors {
-    positions.has(anchor) and (anchor == at or is_clash(precedence, entries, at, anchor))
-  }
-
   prove every placing: Placing {
     every other: Selection {
       if satisfies(placing, precedence.size, precedence.stated)

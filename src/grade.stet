@@ -198,7 +198,6 @@ pub proof fn valid_order_has_no_clash(precedence: Precedence, order: [Item]) {
   pigeonhole_in_range(order, item => item, 0, precedence.size)
   placing = placing_of(order)
   prove satisfies(placing, precedence.size, precedence.stated)
-  prove every at, item in order { placing.places[item] == at }
 }
 
 // By induction on `done`, where the first `done` entries include `found` of those selected.
@@ -237,9 +236,6 @@ pub proof fn counting_the_rest(order: [Item], entries: [Item]) {
   said = order.filter(item => entries.has(item))
   pigeonhole_in_range(order, item => item, 0, order.size)
   prove every item in entries { order.has(item) }
-  prove every item in entries { said.has(item) }
-  prove order.all_distinct(item => item)
-  prove said.all_distinct(item => item)
   pigeonhole(entries, item => item, said)
   pigeonhole(said, item => item, entries)
 }

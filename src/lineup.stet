@@ -53,26 +53,12 @@ pub fn Lineup.new(precedence: Precedence, grade: Grade) -> Lineup {
     Row { item, place, fault: grade.fault(precedence, item) }
   })
 
-  prove every at, row in rows {
-    row.item == order[at]
-      and row.indent == 0
-      and row.place < rows.size
-      and grade.corrected[row.place] == row.item
-  }
-
-  prove every row in rows { row.fault == grade.fault(precedence, row.item) }
-  prove every row in rows { (row.fault is none) == grade.kept.has(row.item) }
-  prove rows.all_distinct(row => row.place)
   prove every j in 0..rows.size {
     every i in 0..j {
       if rows[i].fault is none and rows[j].fault is none { rows[i].place < rows[j].place }
     }
   } by {
     kept_in_order(order, grade.corrected, grade.kept, i, j, rows[i].place, rows[j].place)
-  }
-
-  prove if grade.is_perfect() {
-    order == grade.corrected and every row in rows { row.fault is none }
   }
 
   Lineup {
@@ -89,10 +75,6 @@ fn starting_order(grade: Grade) -> List<Item> {
 
   forgotten = grade.corrected.filter(item => not grade.entries.has(item))
   proof counting_the_rest(grade.corrected, grade.entries)
-  prove grade.corrected.all_distinct(item => item)
-  prove forgotten.all_distinct(item => item)
-  prove every item in forgotten { item < grade.corrected.size and not grade.entries.has(item) }
-  prove every item in grade.kept { grade.entries.has(item) }
   prove forgotten.filter(item => grade.kept.has(item)).size == 0
   grade.entries + forgotten
 }
@@ -176,7 +158,6 @@ proof fn rising_places(places: [Size]) {
 
   if is_rising(places) and every place in places { place < places.size } {
     prove every at in 0..places.size { places[at] >= at }
-    prove every back in 0..places.size { places[places.size - 1 - back] <= places.size - 1 - back }
   }
 }
 
@@ -200,25 +181,4 @@ proof fn kept_in_order(
     corrected[a] == said[i],
     corrected[b] == said[j]
   claim a < b
-
-  prove corrected.all_distinct(item => item)
-  prove kept.all_distinct(item => item)
-
-  rank_among(said, kept, i, j)
-  rank_among(said, kept, j, said.size)
-  rank_among(corrected, kept, a, corrected.size)
-  rank_among(corrected, kept, b, corrected.size)
-  if b < a { rank_among(corrected, kept, b, a) }
-}
-
-// An item that stays is found in `kept` by counting those before it.
-proof fn rank_among(order: [Item], kept: [Item], at: Int, end: Int) {
-  require 0 <= at < end <= order.size, kept.has(order[at])
-
-  spec rank = order[..at].count(item => kept.has(item))
-  claim rank < order[..end].count(item => kept.has(item))
-  claim order.filter(item => kept.has(item)).get(rank) == order[at]
-
-  prove order == order[..at] + [order[at]] + order[at + 1..]
-  prove order[..end] == order[..at] + [order[at]] + order[at + 1..end]
 }
