@@ -65,8 +65,11 @@ pub fn App.add_entry(edit self) {
       else => before
     }
 
-    (@screen is :recite(entries) and entries == after)
-      or (@screen is :review(grade, _) and grade.entries == after)
+    if before.size < after.size == @deck().names.size {
+      @screen is :review(grade, _) and grade.entries == after
+    } else {
+      @screen is :recite(entries) and entries == after
+    }
   }
 
   item = @typed_item() else return

@@ -215,8 +215,13 @@ pub type Drill {
   pub readonly total: Size,
   pub readonly last_verdict: Verdict? = none,
 }
+  claim every method except [answer] { @waiting == old @waiting }
 
-pub fn Drill.new(take waiting: List<Card>) -> Drill { Drill { total: waiting.size, waiting } }
+pub fn Drill.new(take waiting: List<Card>) -> Drill {
+  claim result.waiting == old waiting
+
+  Drill { total: waiting.size, waiting }
+}
 
 // `given` is none if the user gave up.
 pub fn Drill.answer(edit self, precedence: Precedence, given: Item?) {

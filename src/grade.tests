@@ -16,6 +16,11 @@ test "an item moves no farther than it has to" {
   expect Grade(precedence, [2, 1, 0, 4, 3]).corrected == [1, 0, 2, 4, 3]
 }
 
+test "an item that came too late moves no farther either" {
+  precedence = Precedence.new(5, requirements_of([(2, 0), (2, 1)]))
+  expect Grade(precedence, [3, 4, 0, 1, 2]).corrected == [3, 4, 2, 0, 1]
+}
+
 test "with no entries, everything is forgotten and nothing is misplaced" {
   grade = Grade(Precedence.new(3, chain(3)), [])
   expect grade.misplaced_count() == 0 and grade.troublesome() == [0, 1, 2]
