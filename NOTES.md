@@ -10,7 +10,7 @@
 2. I'm never blamed for more entries than have to move. One item far too early is one mistake.
 3. The corrected order has every item once, meets every requirement, and moves only the entries that were blamed.
 4. A list is rejected for a circle exactly when no order could satisfy it, and the circle that I'm shown is made of my own requirements.
-5. The follow-up questions are about the items that I got wrong, and an answer that some valid order bears out is never marked wrong.
+5. The follow-up questions are about the items that I got wrong, and an answer that some valid order bears out is never marked wrong. No other answer is marked right.
 6. A name that I type in full is never taken for another item.
 
 ## Other rules
@@ -18,6 +18,7 @@
 - A slip is forgiven only in a word of four or more letters with no digits. Words have to be typed in the name's order.
 - An attempt is graded as soon as its last item is entered.
 - Requirements carry through an item that was left out: with A before B before C, saying just C and A has one misplaced.
+- "Belongs after" and "belongs before" name the farthest entry that stays and that the item has to pass.
 - A question that's missed or given up comes back after the others, until it's answered.
 - There are no questions about an item that has no requirements.
 - Of several circles, the one shown is the shortest through the first requirement that closes any.
