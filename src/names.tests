@@ -153,3 +153,14 @@ test "part of a name, or one with slips, is taken for the only item that fits it
     expect find(names, typed) == find_plainly(names, typed)
   }
 }
+
+test "a word with a symbol isn't taken for the same word without it" {
+  expect find(["C", "C#/Db", "D"], "C#") == :one(1)
+  expect find(["-10 degrees", "10"], "-10") == :one(0)
+  expect find(["n", "n! (factorial)"], "n!") == :one(1)
+}
+
+test "a wrong sign isn't forgiven, and a missing one doesn't settle which item is meant" {
+  expect find(["A-", "E", "-5", "F♯"], each("A+", "E#", "+5", "F♭")) == :nothing
+  expect find(["C#", "C major"], "C") == :several
+}
