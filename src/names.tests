@@ -164,3 +164,38 @@ test "a wrong sign isn't forgiven, and a missing one doesn't settle which item i
   expect find(["A-", "E", "-5", "F♯"], each("A+", "E#", "+5", "F♭")) == :nothing
   expect find(["C#", "C major"], "C") == :several
 }
+
+test "any punctuation or symbol tells a word from the same word without it" {
+  for code in 0..0x2800 {
+    if Char.of(u32(code)) is some(mark) and unicode.is_punctuation_or_symbol(mark) {
+      for (plain, marked) in [("x", "x{mark}"), ("5", "{mark}5"), ("1 5", "1{mark}5")] {
+        names: List<Text> = [plain, "{marked} again"]
+        expect find(names, marked) == :one(1)
+      }
+    }
+  }
+}
+
+const signed_words: List<Text> = [
+  "B", "B#", "B♭", "B♮", "B+", "B++", "B-", "5", "-5", "+5", "<5", "5%", "$5", "€5", "major",
+]
+
+test "a word is never taken for an item that lacks its sign, or over the only one that has it" (
+  seed: u64,
+) {
+  var rng = random.new(seed), words = copy signed_words
+  rng.shuffle(edit words)
+  groups = words[..8].chunks(2).map(pair => pair.first_items(rng.between(1, 2)))
+  names = groups.map(group => group.join(" "))
+  for word in signed_words {
+    owner = groups.find_where(group => group.has(word))
+    match find(names, word) {
+      :one(item) => {
+        expect owner is none or owner == item
+        expect word.chars.all(char => names[item].contains("{char}"))
+      }
+      :several => expect names.count(name => word.chars.all(char => name.contains("{char}"))) > 1
+      :nothing => expect owner is none
+    }
+  }
+}
