@@ -16,6 +16,7 @@
 ## Other rules
 - An entry that's unknown, fits several items or was already said is refused, and isn't a mistake. Nor is an answer that's unknown or fits several items.
 - A slip is forgiven only in a word of four or more letters with no digits. Words have to be typed in the name's order.
+- A sign, as in C#, A+, $5 or -5, counts as a word: it can be left out, but one that's typed has to be in the name. Other punctuation matters only in choosing among the items that fit, where one that has it as it was typed wins.
 - An attempt is graded as soon as its last item is entered.
 - Requirements carry through an item that was left out: with A before B before C, saying just C and A has one misplaced.
 - "Belongs after" and "belongs before" name the farthest entry that stays and that the item has to pass.

@@ -13,8 +13,7 @@ pub spec fn have_distinct_keys(names: [Text]) -> Bool {
   }
 }
 
-// Takes the first of these that fits any name: the whole name, all of its words, some of its words,
-// and then the last two again with a typo allowed in each word.
+// Takes the item whose whole name was typed, or else the one with the best `Fit`.
 pub fn find(names: [Text], typed: Str) -> Match {
   claim if result is :one(item) { item < names.size }
 
@@ -28,10 +27,11 @@ pub fn find(names: [Text], typed: Str) -> Match {
   typed_key = key(typed)
   if names.find_where(name => key(name) == typed_key) is some(item) { return :one(item) }
 
-  typed_words = words(typed)
+  typed_words = words(typed_key)
   if typed_words.is_empty() { return :nothing }
-  fits = names.map(name => fit(words(name), typed_words))
-  best = Fit.all.first_where(kind => fits.has(kind)) else return :nothing
+  marked = unicode.words(typed_key).filter(word => word.chars.any(unicode.is_punctuation_or_symbol))
+  fits = names.map(name => fit(key(name), typed_words, marked))
+  best = fits.filter_map(each => each).min() else return :nothing
   if fits.count(each => each == best) == 1 and fits.find(best) is some(item) {
     :one(item)
   } else {
@@ -39,21 +39,22 @@ pub fn find(names: [Text], typed: Str) -> Match {
   }
 }
 
-// The best comes first.
-type Fit = all_words | some_words | all_words_with_typos | some_words_with_typos
+// How what was typed falls short of a name, with the worst way first. The least is the best.
+data Fit { has_typos: Bool, has_stray_marks: Bool, is_partial: Bool }
 
-fn fit(name: [Text], typed: [Text]) -> Fit? {
-  is_whole = typed.size == name.size
-  if has_in_order(name, typed, (word, attempt) => word == attempt) {
-    if is_whole { :all_words } else { :some_words }
-  } else if has_in_order(
-    name,
-    typed,
-    (word, attempt) => word == attempt or is_typo(word, attempt),
-  ) {
-    if is_whole { :all_words_with_typos } else { :some_words_with_typos }
-  } else {
-    none
+Fit is Ordered
+
+// `marked` is the words that have punctuation or a symbol, just as they were typed.
+fn fit(name_key: Str, typed: [Text], marked: [Str]) -> Fit? {
+  name = words(name_key)
+  if not has_in_order(name, typed, (word, attempt) => word == attempt or is_typo(word, attempt)) {
+    return none
+  }
+
+  Fit {
+    has_typos: not has_in_order(name, typed, (word, attempt) => word == attempt),
+    has_stray_marks: marked.any(word => not name_key.contains(word)),
+    is_partial: typed.size < name.size,
   }
 }
 
@@ -66,12 +67,33 @@ fn has_in_order(name: [Text], typed: [Text], is_same: fn(Str, Str) -> Bool) -> B
   found == typed.size
 }
 
-fn words(name: Str) -> List<Text> {
-  folded = key(name)
-  unicode
-    .split_where(folded, char => char == ' ' or unicode.is_punctuation_or_symbol(char))
-    .filter(word => not word.is_empty())
-    .map(word => "{word}")
+// A sign, as in C# or -5, counts as a word. Other marks only separate words.
+fn words(text: Str) -> List<Text> {
+  var spaced = ""
+  for word in unicode.words(text) {
+    chars = word.char_list()
+    for at, char in chars {
+      if sign(char, is_at_one_end: (at == 0) != (at == chars.size - 1)) is some(plain) {
+        spaced.add(" {plain} ")
+      } else {
+        spaced.push_char(if unicode.is_punctuation_or_symbol(char) { ' ' } else { char })
+      }
+    }
+
+    spaced.push(' ')
+  }
+
+  spaced.words().map(word => "{word}")
+}
+
+// The sign that a character of a word stands for, as it's written on a keyboard if it can be.
+fn sign(char: Char, is_at_one_end: Bool) -> Char? {
+  match (char, unicode.category(char)) {
+    ('−', _) | (_, :dash_punctuation) => if is_at_one_end { '-' } else { none }
+    ('♯', _) => '#'
+    ('#' | '%' | '♭' | '♮', _) | (_, :math_symbol | :currency_symbol) => char
+    else => none
+  }
 }
 
 // One slip in a shorter word is too likely to be another word, as with "on" and "in".

@@ -125,11 +125,17 @@ fn can_give(name: [Text], typed: [Text], allows_slips: Bool) -> Bool {
 fn find_plainly(names: [Text], typed: Str) -> Match {
   if names.find_where(name => name == typed) is some(item) { return :one(item) }
   typed_words = plain_words(typed)
-  for (allows_slips, needs_all) in [(false, true), (false, false), (true, true), (true, false)] {
+  for step in 0..8 {
+    (allows_slips, needs_marks, needs_all) = (step >= 4, step % 4 < 2, step % 2 == 0)
     var found = List<Item>()
     for item, name in names {
       name_words = plain_words(name)
       if needs_all and name_words.size != typed_words.size { continue }
+      if needs_marks
+          and ["C++", "C#"].any(word => typed.contains(word) and not name.contains(word)) {
+        continue
+      }
+
       if can_give(name_words, typed_words, allows_slips) { found.push(item) }
     }
 
@@ -141,7 +147,7 @@ fn find_plainly(names: [Text], typed: Str) -> Match {
 }
 
 fn plain_words(name: Str) -> List<Text> {
-  name.replace("+", "").replace("#", "").words().map(word => word.lower_ascii())
+  name.replace("+", " +").replace("#", " #").words().map(word => word.lower_ascii())
 }
 
 test "part of a name, or one with slips, is taken for the only item that fits it best" (seed: u64) {
@@ -163,6 +169,13 @@ test "a word with a symbol isn't taken for the same word without it" {
 test "a wrong sign isn't forgiven, and a missing one doesn't settle which item is meant" {
   expect find(["A-", "E", "-5", "F♯"], each("A+", "E#", "+5", "F♭")) == :nothing
   expect find(["C#", "C major"], "C") == :several
+}
+
+test "signs and hyphens can be left out, or typed as a keyboard has them" {
+  expect find(["E", "F♯"], each("f", "f#")) == :one(1)
+  expect find(["5", "−5 °C"], each("-5", "-5 c")) == :one(1)
+  expect find(["North-north-east", "North–east"], "north east") == :one(1)
+  expect find(["- Dark green", "- Green"], "green") == :one(1)
 }
 
 test "any punctuation or symbol tells a word from the same word without it" {
