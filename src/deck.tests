@@ -33,6 +33,11 @@ test "a file from Windows is read the same" {
   expect stated("\u{feff}# note\r\na -> b\r\n") == "a<b"
 }
 
+test "an invisible character doesn't make another item, or hide a circle" {
+  expect parse("a -> b\n\u{200b}", "").names == ["a", "b"]
+  expect parse("a -> b\n\u{feff}b -> a", "") fails :circle(_)
+}
+
 test "the title is optional" {
   expect parse("Title: Tea: a guide\na", "tea.txt").title == "Tea: a guide"
   expect parse(each("a", "title:\na"), "tea.txt").title == "tea.txt"
