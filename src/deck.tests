@@ -209,3 +209,33 @@ test "a mark with no item after it is reported on its own line" (seed: u64) {
   writer.lines[at].add(writer.pick([" ->", "→ ", "|", " -> -> C", "| | C", " -> | C"]))
   expect parse(writer.text(), "") fails :missing_item(line) and line == at + 1
 }
+
+test "characters that can't be seen don't change what a file says" (seed: u64) {
+  invisible: List<Text> = [
+    "\u{ad}",
+    "\u{200b}",
+    "\u{200d}",
+    "\u{200f}",
+    "\u{202c}",
+    "\u{2060}",
+    "\u{fe0f}",
+    "\u{feff}",
+  ]
+  var writer = written(seed), pasted = ""
+  original = writer.lines.join("\n")
+  extra = writer.pick(invisible)
+  for char in original.chars {
+    pasted.push_char(char)
+
+    // Anywhere but inside "->" or "title:".
+    if not "-title".contains("{char.lower_ascii()}") and writer.rng.chance(0.3) {
+      pasted.add(extra)
+    }
+  }
+
+  expect complaint(pasted).replace(extra, "").words().list() == complaint(original).words().list()
+  if writer.has_circle() { return }
+  (deck, meant) = (parse(pasted, ""), parse(original, ""))
+  expect deck.names.size == meant.names.size and deck.precedence.stated == meant.precedence.stated
+  for item, name in meant.names { expect names.find(deck.names, name) == :one(item) }
+}
