@@ -28,7 +28,7 @@ The last row always shows the keys. Pick a list and press Enter, or `s` to study
     Fetch a cup -> Drink
     Hum a tune
 
-`A -> B` says that A comes somewhere before B, and `→` works too. A line that starts with an arrow carries on from the one above. An item that no arrow touches can go anywhere. A name is the same item wherever it appears, whatever its case and spacing. The title is optional.
+`A -> B` says that A comes somewhere before B, and `→` works too. A line that starts with an arrow carries on from the one above. An item that no arrow touches can go anywhere. A name is the same item wherever it appears, whatever its case and spacing, and any invisible characters in it. The title is optional.
 
 If the requirements form a circle, the program shows it and exits with 1:
 

@@ -45,11 +45,12 @@ type Draft {
 
 pub fn parse(text: Str, default_title: Str) -> Deck {
   var draft = Draft {}, title = default_title
-  for index, untrimmed in text.trim_prefix("\u{feff}").lines() {
-    line = unicode.trim(untrimmed)
+  for index, untrimmed in text.lines() {
+    (_, line) =
+      unicode.split_prefix_where(untrimmed, char => char.is_space() or names.is_invisible(char))
     if line.is_empty() or line.starts_with("#") { continue }
     if line.cut(':') is (word, some(rest)) and word.equals_no_case_ascii("title") {
-      if not rest.is_blank() { title = unicode.trim(rest) }
+      if not names.key(rest).is_empty() { title = unicode.trim(rest) }
     } else {
       draft.add_line(line.replace("→", "->"), index + 1)
     }
@@ -90,8 +91,9 @@ fn Draft.item_named(edit self, written: Str, line: Int) -> Item {
   claim (old @names).is_prefix_of(@names)
 
   name = unicode.words(written).join(" ")
-  if name.is_empty() { fail Problem.missing_item(line) }
-  item = @items_by_key.get_or_insert(names.key(name), @names.size)
+  key = names.key(name)
+  if key.is_empty() { fail Problem.missing_item(line) }
+  item = @items_by_key.get_or_insert(key, @names.size)
   if item == @names.size { @names.push(name) }
   item
 }

@@ -38,9 +38,17 @@ test "an invisible character doesn't make another item, or hide a circle" {
   expect parse("a -> b\n\u{feff}b -> a", "") fails :circle(_)
 }
 
+test "an invisible character isn't an item, but flags that differ only in their tags are two" {
+  expect parse("a -> \u{200b}", "") fails :missing_item(1)
+  flags = ["\u{e0065}\u{e006e}\u{e0067}", "\u{e0073}\u{e0063}\u{e0074}"].map(
+    country => "🏴\u{e0067}\u{e0062}{country}\u{e007f}"
+  )
+  expect parse(flags.join(" -> "), "").names == flags
+}
+
 test "the title is optional" {
   expect parse("Title: Tea: a guide\na", "tea.txt").title == "Tea: a guide"
-  expect parse(each("a", "title:\na"), "tea.txt").title == "tea.txt"
+  expect parse(each("a", "title:\na", "title:\u{a0}\na"), "tea.txt").title == "tea.txt"
 }
 
 test "a missing item is reported with its line" {
