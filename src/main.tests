@@ -78,3 +78,11 @@ test "one rejected file stops the program, wherever it's named" {
   expect main() == 1 and Stdout.out.is_empty()
   expect Stderr.bytes == "say-them: bad.txt: {complaint}\n"
 }
+
+test "a control character is reported, and doesn't join lines or reach the terminal" {
+  run_as_written()
+  (contents, code) = each(("a -> b\rb -> a", "000D"), ("a\x1b[8m -> a\x1b[8m", "001B"))
+  give_file(contents)
+  expect main() == 1
+  expect Stderr.bytes == "say-them: list.txt: line 1: it has a control character, U+{code}\n"
+}
