@@ -247,3 +247,15 @@ test "characters that can't be seen don't change what a file says" (seed: u64) {
   expect deck.names.size == meant.names.size and deck.precedence.stated == meant.precedence.stated
   for item, name in meant.names { expect names.find(deck.names, name) == :one(item) }
 }
+
+test "no control character gets into a name, joins two lines or hides one in a comment" {
+  for code in 0..=0x2029 {
+    char = Char.of(u32(code)) else continue
+    if char is '\t' | '\n' { continue }
+    if unicode.category(char) is :control | :line_separator | :paragraph_separator {
+      for start in ["a -> b", "# note", "title: Tea"] {
+        expect complaint("z\n{start}{char}c -> d").starts_with("line 2: ")
+      }
+    }
+  }
+}
