@@ -23,4 +23,4 @@
 - A question that's missed or given up comes back after the others, until it's answered.
 - There are no questions about an item that has no requirements.
 - Of several circles, the one shown is the shortest through the first requirement that closes any.
-- A file with no items is rejected. If any file is rejected, the program doesn't start.
+- A file is rejected if it has no items, or a control character other than a tab within a line. Lines end in LF or CR LF. If any file is rejected, the program doesn't start.

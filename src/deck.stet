@@ -13,12 +13,18 @@ pub type Deck {
 // `line` is the one that says that this item comes before the next in the circle.
 pub data Link { name: Text, line: Int }
 
-pub type Problem = no_items | missing_item(line: Int) | circle(List<Link>)
+pub type Problem =
+  | no_items
+  | missing_item(line: Int)
+  | control_char(line: Int, char: Char)
+  | circle(List<Link>)
 
 pub fn Problem.explain(self) -> Text {
   match self {
     :no_items => "it has no items"
     :missing_item(line) => "line {line}: each -> and | needs an item on both sides"
+    :control_char(line, char) =>
+      "line {line}: it has a control character, U+{Int(char).hex(4).upper_ascii()}"
     :circle(links) => "its requirements form a circle, so no order can meet them\n\n{draw(links)}"
   }
 }
@@ -48,6 +54,10 @@ pub fn parse(text: Str, default_title: Str) -> Deck {
   for index, untrimmed in text.lines() {
     (_, line) =
       unicode.split_prefix_where(untrimmed, char => char.is_space() or names.is_invisible(char))
+    if unicode.trim(line).chars.first_where(is_control) is some(char) {
+      fail Problem.control_char(index + 1, char)
+    }
+
     if line.is_empty() or line.starts_with("#") { continue }
     if line.cut(':') is (word, some(rest)) and word.equals_no_case_ascii("title") {
       if not names.key(rest).is_empty() { title = unicode.trim(rest) }
@@ -62,6 +72,11 @@ pub fn parse(text: Str, default_title: Str) -> Deck {
   }
 
   Deck { title, names: draft.names, precedence }
+}
+
+// These can't be typed, and some editors show them as the end of a line.
+fn is_control(char: Char) -> Bool {
+  char.is_unsafe_to_print() and char != '\t' and not names.is_invisible(char)
 }
 
 fn Draft.add_line(edit self, text: Str, line: Int) {
