@@ -168,6 +168,14 @@ test "an answer from another valid order is right" {
   expect player.press("till\r").contains("Right. Start the coffee can go there too.")
 }
 
+test "a question says so if its answer has to be all that's between two items" {
+  var player = Player()
+  player.press("{to_shop}\rlights\rdoor\ralarm\rtill\rsweep\rcoffee\rsign\r{to_questions}")
+  screen = player.press("alarm\rtill\r")
+  expect player.press("coffee\r").contains("Not Start the coffee.")
+  expect screen.contains("What comes directly between Turn off the alarm and Count the till?")
+}
+
 test "there are no questions about an item that can go anywhere" {
   var player = Player { ..Player(), app: App([deck.parse("a -> b\nc", "")]) }
   expect player.press("\ra\rb\t{to_questions}").contains("nothing to ask")
