@@ -394,6 +394,40 @@ test "the questions on the screen are about the marked rows, and are marked as t
   }
 }
 
+// Takes a question at its word: items are neighbors only if it says "just" or "directly".
+fn is_true_as_worded(order: [Item], words: [Str], answer: Item) -> Bool {
+  at = order.find(answer) else panic("an order has every item")
+  distances = words.filter_map(word => (try order.find_where(item => trees[item] == word)) - at)
+  signs: List<Int> = if words.has("between") {
+    [-1, 1]
+  } else if words.has("before") {
+    [1]
+  } else {
+    [-1]
+  }
+
+  if words.has("just") or words.has("directly") { return distances == signs }
+  distances.map(distance => distance.sign()) == signs
+}
+
+test "a question accepts just the answers that its words allow" (seed: u64) {
+  puzzle = Puzzle(seed)
+  orders = valid_orders(puzzle.precedence.stated)
+  var player = Player.with_list(puzzle)
+  player.press("\r\t{to_questions}")
+  :drill(drill) = copy player.app.screen else panic("everything was left out")
+  for card in drill.waiting {
+    wording = panel_lines(player.press(""))[1]
+    words = wording.trim_suffix("?").words().list()
+    for answer in 0..small_size {
+      expect card.question.accepts(puzzle.precedence, answer)
+        == orders.any(order => is_true_as_worded(order, words, answer))
+    }
+
+    player.press("\t\r")
+  }
+}
+
 test "the order to study is a valid one, and is called the only one just when it is" (seed: u64) {
   puzzle = Puzzle(seed)
   orders = valid_orders(puzzle.precedence.stated)
