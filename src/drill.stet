@@ -2,7 +2,7 @@
 import ./grade { Grade, is_valid_order, valid_order_has_no_clash }
 import ./precedence { Item, Placing, Precedence, satisfies, some_placing }
 
-// What comes just before an item, just after it, or between two?
+// What comes just before an item, just after it, or directly between two?
 pub type Question = before(Item) | after(Item) | between(Item, Item)
 
 // `answer` is the one to show, though others may be right too.

@@ -230,7 +230,7 @@ fn show_question(deck: Deck, question: Question, blank: Str) {
     :before(item) => ("just before {names[item]}", "", " → {names[item]}")
     :after(item) => ("just after {names[item]}", "{names[item]} → ", "")
     :between(first, last) =>
-      ("between {names[first]} and {names[last]}", "{names[first]} → ", " → {names[last]}")
+      ("directly between {names[first]} and {names[last]}", "{names[first]} → ", " → {names[last]}")
   }
 
   ui.text("What comes {place}?", style: heading)

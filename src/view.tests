@@ -327,7 +327,7 @@ fn shown_question(screen: Str) -> List<Item?>? {
   run: List<Item?> = match place.trim_suffix("?").words().list() {
     ["just", "before", name] => [none, tree_named(name)]
     ["just", "after", name] => [tree_named(name), none]
-    ["between", first, "and", last] => [tree_named(first), none, tree_named(last)]
+    ["directly", "between", first, "and", last] => [tree_named(first), none, tree_named(last)]
     else => panic("{question} is one of the three kinds")
   }
 
