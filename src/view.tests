@@ -202,6 +202,14 @@ test "a short screen shows the latest entries" {
   }
 }
 
+test "the prompt can be seen below a question on a short screen" {
+  var player = Player((80, 12))
+  screen = player.press("{neptune_first}{to_questions}uranus\rpluto\r")
+  for text in ["just after Uranus?", "Right: Uranus.", "isn't on this list", "> pluto"] {
+    expect screen.contains(text)
+  }
+}
+
 // The rest of these tests play drawn lists by their keys, read the screen as a user would, and
 // judge what it says by trying every order.
 
