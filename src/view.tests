@@ -210,6 +210,38 @@ test "the prompt can be seen below a question on a short screen" {
   }
 }
 
+fn Player.with_chain(steps: [Text], size: (Int, Int)) -> Player {
+  Player { app: App([deck.parse(steps.join(" -> "), "")]), session: ui.Session.new(size) }
+}
+
+// Whether all of `text` is in the panel, however it's wrapped.
+fn shows(screen: Str, text: Str) -> Bool { panel_lines(screen).join(" ").contains(text) }
+
+type Columns = Int where 40 <= it <= 120
+type Rows = Int where 8 <= it <= 40
+type ExtraWords = Int where 0 <= it <= 80
+
+test "what's typed and its refusal are always in sight, and so are a question and its answer if they fit" (
+  columns: Columns,
+  rows: Rows,
+  extra_words: ExtraWords,
+) {
+  steps = trees.map(tree => tree + " leaf".repeat(extra_words))
+  var player = Player.with_chain(steps, (columns, rows))
+
+  // The recital, and then a question of each kind.
+  for keys in ["\rash\rcedar\relm\r", "fir\t{to_questions}", "ash\r", "cedar\r"] {
+    screen = player.press("{keys}oak\r")
+    expect shows(screen, "That isn't on this list. > oak")
+    player.press("\x15")
+  }
+
+  if extra_words == 0 and rows >= 10 or extra_words <= 40 and columns >= 80 and rows >= 24 {
+    expect shows(player.press(""), "What comes directly between {steps[0]} and {steps[2]}?")
+    expect shows(player.press("elm\r"), "→ {steps[1]}")
+  }
+}
+
 // The rest of these tests play drawn lists by their keys, read the screen as a user would, and
 // judge what it says by trying every order.
 
