@@ -10,6 +10,9 @@ import ./precedence { Item }
 
 const tick = 70ms
 
+// A shorter panel does without its blank rows.
+const min_rows_for_gaps = 17
+
 const heading = Style { bold: true }
 const muted = Style { dim: true }
 const good = Style { color: :green, bold: true }
@@ -18,12 +21,15 @@ const warning = Style { color: :yellow, bold: true }
 // This runs several times for each key or timer, so the state changes only inside handlers.
 pub fn show(edit app: App) {
   title = if app.screen is :menu { "Say Them in Order" } else { app.deck().title }
-  ui.panel(title, height: :fill, gap: 1, padding: (2, 1), () => match app.screen {
-    :menu => show_menu(edit app)
-    :study(order) => show_study(edit app, order)
-    :recite(entries) => show_recital(edit app, entries)
-    :review(grade, lineup) => show_review(edit app, grade, lineup)
-    :drill(drill) => show_drill(edit app, drill)
+  ui.with_size((_, rows) => {
+    gap = if rows < min_rows_for_gaps { 0 } else { 1 }
+    ui.panel(title, height: :fill, gap: gap, padding: (2, gap), () => match app.screen {
+      :menu => show_menu(edit app)
+      :study(order) => show_study(edit app, order)
+      :recite(entries) => show_recital(edit app, entries)
+      :review(grade, lineup) => show_review(edit app, grade, lineup)
+      :drill(drill) => show_drill(edit app, drill, gap)
+    })
   })
 
   if app.screen is not :menu and ui.is_pressed(:escape, help: "lists") { app.show_menu() }
@@ -182,7 +188,7 @@ fn offer_another_try(edit app: App) {
   if ui.is_pressed(:enter, help: "say them again") { app.recite() }
 }
 
-fn show_drill(edit app: App, drill: Drill) {
+fn show_drill(edit app: App, drill: Drill, gap: Size) {
   deck = app.deck()
   ui.label("{drill.total - drill.waiting.size} of {drill.total} answered", style: muted)
 
@@ -191,16 +197,25 @@ fn show_drill(edit app: App, drill: Drill) {
     return show_miss(edit app, verdict)
   }
 
-  if drill.waiting.first() is some(card) {
-    show_question(deck.value, card.question, "?")
-  } else if drill.total == 0 {
-    ui.text("What you left out can go anywhere, so there's nothing to ask.", style: heading)
-  } else {
-    ui.text("That's all of them. Now try the whole list again.", style: heading)
-  }
+  // This gets the room that the prompt leaves, so that long names can't push that off the screen.
+  ui.column(height: :fill, gap: gap, () => {
+    if drill.waiting.first() is some(card) {
+      // The chain only repeats the question, so it's the first to give way.
+      show_question(deck.value, card.question, "?", chain_height: :fill)
+    } else {
+      closing = if drill.total == 0 {
+        "What you left out can go anywhere, so there's nothing to ask."
+      } else {
+        "That's all of them. Now try the whole list again."
+      }
 
-  ui.spacer()
-  if drill.last_verdict is some(verdict) { ui.text(praise(deck.value, verdict), style: good) }
+      ui.text(closing, style: heading)
+      ui.spacer()
+    }
+
+    if drill.last_verdict is some(verdict) { ui.text(praise(deck.value, verdict), style: good) }
+  })
+
   if drill.waiting.is_empty() { return offer_another_try(edit app) }
   if prompt(edit app) { app.submit_answer() }
   if ui.is_pressed(:tab, help: "show me") { app.give_up() }
@@ -224,7 +239,7 @@ fn praise(deck: Deck, verdict: Verdict) -> Text {
 }
 
 // Draws the question, and below it the same thing as a chain, with `blank` for the answer.
-fn show_question(deck: Deck, question: Question, blank: Str) {
+fn show_question(deck: Deck, question: Question, blank: Str, chain_height: ui.Length = :auto) {
   names = deck.names
   (place, left, right): (Text, Text, Text) = match question {
     :before(item) => ("just before {names[item]}", "", " → {names[item]}")
@@ -234,7 +249,7 @@ fn show_question(deck: Deck, question: Question, blank: Str) {
   }
 
   ui.text("What comes {place}?", style: heading)
-  ui.row(padding: (4, 0), () => {
+  ui.row(height: chain_height, padding: (4, 0), () => {
     ui.styled_text(
       [Run { text: left }, Run { text: blank, style: warning }, Run { text: right }],
       width: :fill,
