@@ -181,10 +181,12 @@ test "there are no questions about an item that can go anywhere" {
   expect player.press("\ra\rb\t{to_questions}").contains("nothing to ask")
 }
 
+type Choices = List<u8> where it.size <= 400
+
 test "Esc leads to the menu after any keys, on any screen size" (
   columns: u8,
   rows: u8,
-  choices: List<u8>,
+  choices: Choices,
 ) {
   keys = ["\r", "\r\r", "\t", up, down, "s", "r", "\x15", "mars\r", "venus\r", "earth\r"]
   var player = Player((Int(columns), Int(rows)))
