@@ -244,6 +244,14 @@ test "what's typed and its refusal are always in sight, and so are a question an
   }
 }
 
+const long_chain = List.filled_by(40, at => "Step {at + 1}")
+
+test "skipping the animation shows a misplaced entry that's far down the list" {
+  var player = Player.with_chain(long_chain, (80, 24)), entries = copy long_chain
+  entries.swap(38, 39)
+  expect player.press("\r{entries.join("\r")}\r\r").contains("↓ Step 40")
+}
+
 // The rest of these tests play drawn lists by their keys, read the screen as a user would, and
 // judge what it says by trying every order.
 
