@@ -252,6 +252,29 @@ test "skipping the animation shows a misplaced entry that's far down the list" {
   expect player.press("\r{entries.join("\r")}\r\r").contains("↓ Step 40")
 }
 
+test "while rows are out of line, one is in sight, whatever the timing of the keys" (
+  seed: u64,
+  rows: Rows,
+) {
+  var rng = random.new(seed), entries = copy long_chain
+  entries.swap(rng.below(entries.size), rng.below(entries.size))
+  _ = entries.remove(rng.below(entries.size))
+  var player = Player.with_chain(long_chain, (80, rows))
+  player.press("\r{entries.join("\r")}\t")
+  for _ in 0..12 {
+    screen = match rng.below(4) {
+      0 => player.press("r")
+      1 => player.press("\r")
+      else => player.wait(rng.below(8))
+    }
+
+    :review(_, lineup) = player.app.screen else return
+    if lineup.rows.any(row => row.indent > 0) {
+      expect ["↓ Step", "↑ Step", "+ Step"].any(mark => screen.contains(mark))
+    }
+  }
+}
+
 // The rest of these tests play drawn lists by their keys, read the screen as a user would, and
 // judge what it says by trying every order.
 
