@@ -125,24 +125,29 @@ fn show_review(edit app: App, grade: Grade, lineup: Lineup) {
   })
 
   if lineup.is_moving() and ui.every("tick", tick) {
-    app.animate((edit moving) => {
-      moving.tick()
-      if moving.focus() is some(at) { ui.scroll_to("lineup", at) }
-    })
+    animate(edit app, (edit moving) => moving.tick())
   }
 
   match lineup.phase {
     :stepping_out | :walking(_) => if ui.is_pressed(:enter, help: "skip") {
-      app.animate((edit moving) => moving.skip())
+      animate(edit app, (edit moving) => moving.skip())
     }
     :waiting => if ui.is_pressed(:enter, help: "put them in place") {
-      app.animate((edit waiting) => waiting.send_next())
+      animate(edit app, (edit waiting) => waiting.send_next())
     }
     :settled if grade.is_perfect() => offer_another_try(edit app)
     :settled => if ui.is_pressed(:enter, help: "questions") { app.start_drill() }
   }
 
   if not grade.is_perfect() and ui.is_pressed(:char('r'), help: "replay") { app.replay() }
+}
+
+// Moves the lineup on, and keeps the row that's out of line in sight.
+fn animate(edit app: App, step: fn(edit Lineup)) {
+  app.animate((edit lineup) => {
+    step(edit lineup)
+    if lineup.focus() is some(at) { ui.scroll_to("lineup", at) }
+  })
 }
 
 fn show_row(deck: Deck, at: Size, row: Row, is_placed: Bool) {
