@@ -1,7 +1,7 @@
 // Where the user is in a session, and what they can do from there. It knows nothing of the
 // terminal.
 import ./deck { Deck }
-import ./drill { Drill, cards }
+import ./drill { Drill, cards, is_answered }
 import ./grade { Grade, are_items, is_grade_for }
 import ./lineup { Lineup }
 import ./names
@@ -116,14 +116,34 @@ pub fn App.animate(edit self, step: fn(edit Lineup)) {
 }
 
 pub fn App.start_drill(edit self) {
+  // The questions are those for the grade that was just shown.
+  claim if old @screen is :review(grade, _) {
+    @screen is :drill(questions) and questions.waiting == cards(@deck().precedence, grade)
+  }
+
   if @screen is :review(grade, _) { @go_to(:drill(Drill(cards(@deck().precedence, grade)))) }
 }
 
 pub fn App.submit_answer(edit self) {
+  // The item that's named is judged against the first question, and what's refused isn't a miss.
+  claim if old @screen is :drill(before) {
+    @screen is :drill(after) and match names.find(@deck().names, old @typed) {
+      :one(item) if not (old @typed).is_blank() =>
+        is_answered(before, after, @deck().precedence, item)
+      else => identical(after, before)
+    }
+  }
+
   if @typed_item() is some(item) { @answer(item) }
 }
 
-pub fn App.give_up(edit self) { @answer(none) }
+pub fn App.give_up(edit self) {
+  claim if old @screen is :drill(before) {
+    @screen is :drill(after) and is_answered(before, after, @deck().precedence, none)
+  }
+
+  @answer(none)
+}
 
 fn App.answer(edit self, given: Item?) {
   deck = @deck()

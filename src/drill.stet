@@ -223,22 +223,26 @@ pub fn Drill.new(take waiting: List<Card>) -> Drill {
   Drill { total: waiting.size, waiting }
 }
 
+// A right answer is marked right and ends its card, and no other card is lost.
+pub spec fn is_answered(before: Drill, after: Drill, precedence: Precedence, given: Item?) -> Bool {
+  before.waiting.size > 0
+    and after.last_verdict is some(verdict)
+    and verdict.card == before.waiting[0]
+    and verdict.given == given
+    and verdict.is_right
+      == (given is some(item) and verdict.card.question.accepts(precedence, item))
+    and after.waiting
+      == if verdict.is_right {
+        before.waiting[1..]
+      } else {
+        before.waiting[1..] + before.waiting[..1]
+      }
+}
+
 // `given` is none if the user gave up.
 pub fn Drill.answer(edit self, precedence: Precedence, given: Item?) {
   require not @waiting.is_empty()
-
-  // A right answer is marked right and ends its card, and no other card is lost.
-  claim @last_verdict is some(verdict)
-    and verdict.card == (old @waiting)[0]
-    and verdict.given == given
-    and verdict.is_right
-      == (given is some(item) and (old @waiting)[0].question.accepts(precedence, item))
-    and @waiting
-      == if verdict.is_right {
-        (old @waiting)[1..]
-      } else {
-        (old @waiting)[1..] + (old @waiting)[..1]
-      }
+  claim is_answered(old self, self, precedence, given)
 
   card = @waiting.remove(0)
   is_right = given is some(item) and card.question.accepts(precedence, item)
