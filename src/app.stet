@@ -56,15 +56,18 @@ pub fn App.study(edit self) { @go_to(:study(Grade(@deck().precedence, []).correc
 
 pub fn App.recite(edit self) { @go_to(:recite([])) }
 
+// Just the item that's named is added, and what's refused leaves the entries as they were.
+spec fn with_typed(entries: [Item], all_names: [Text], typed: Str) -> [Item] {
+  match names.find(all_names, typed) {
+    :one(item) if not entries.has(item) and not typed.is_blank() => entries + [item]
+    else => entries
+  }
+}
+
 // Adds what's typed to the entries, and grades them once every item is there.
 pub fn App.add_entry(edit self) {
-  // Just the item that's named is added, and what's refused leaves the entries as they were.
   claim if old @screen is :recite(before) {
-    spec after = match names.find(@deck().names, old @typed) {
-      :one(item) if not before.has(item) and not (old @typed).is_blank() => before + [item]
-      else => before
-    }
-
+    spec after = with_typed(before, @deck().names, old @typed)
     if before.size < after.size == @deck().names.size {
       @screen is :review(grade, _) and grade.entries == after
     } else {
@@ -86,12 +89,26 @@ pub fn App.add_entry(edit self) {
 }
 
 pub fn App.take_back(edit self) {
+  claim if old @screen is :recite(before) {
+    @screen is :recite(entries) and entries == before[..max(before.size - 1, 0)]
+  }
+
   if edit @screen is :recite(entries) { _ = entries.pop() }
   @refusal = none
 }
 
 // Grades the entries before they're all there. One that's still being typed counts too.
 pub fn App.stop_early(edit self) {
+  // Every entry is graded, unless the last is refused, and then none is lost.
+  claim if old @screen is :recite(before) {
+    spec after = with_typed(before, @deck().names, old @typed)
+    if before.size < after.size or (old @typed).is_blank() {
+      @screen is :review(grade, _) and grade.entries == after
+    } else {
+      @screen is :recite(entries) and entries == before and @refusal is not none
+    }
+  }
+
   @add_entry()
   if @refusal is none { @check_entries() }
 }
@@ -102,6 +119,10 @@ fn App.check_entries(edit self) {
 
 // Plays the grade's animation again from its start.
 pub fn App.replay(edit self) {
+  claim if old @screen is :review(before, _) {
+    @screen is :review(grade, _) and identical(grade, before)
+  }
+
   if @screen is :review(grade, _) { @review(grade) }
 }
 
