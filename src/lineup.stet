@@ -30,6 +30,13 @@ pub type Lineup {
       }
     }
   }
+  claim if @phase is :stepping_out {
+    every a in @rows {
+      every b in @rows {
+        if a.fault is not none and b.fault is not none { a.indent == b.indent < full_indent }
+      }
+    }
+  }
   claim if @phase is :walking(at) { at < @rows.size and @rows[at].indent > 0 }
   claim if @phase is :settled {
     every at, row in @rows { row.indent == 0 and row.item == @goal[at] }
@@ -114,7 +121,15 @@ pub fn Lineup.tick(edit self) {
 
 // Jumps to where the animation next comes to rest.
 pub fn Lineup.skip(edit self) {
-  while @is_moving() { @tick() }
+  claim terminates
+  claim if old @phase is :stepping_out { @phase is :waiting }
+  claim if old @phase is :walking(_) { @phase is :settled }
+
+  while @is_moving() {
+    decreases (sidesteps_left(self), rows_ahead(self))
+
+    @tick()
+  }
 }
 
 fn Lineup.step_out(edit self) {
@@ -142,6 +157,26 @@ fn Lineup.walk(edit self, at: Size) {
     @rows[at].indent -= 1
     if @rows[at].indent == 0 { @phase = next_walk(@rows) }
   }
+}
+
+// For proofs: each tick moves rows sideways, or else brings the one that's walking nearer to the
+// end that it's heading for.
+spec fn sidesteps_left(lineup: Lineup) -> Int {
+  match lineup.phase {
+    :stepping_out => 1 + lineup.rows.sum(row => max(full_indent - row.indent, 0))
+    :walking(_) => 1 + lineup.rows.sum(row => Int(row.indent))
+    :waiting | :settled => 0
+  }
+}
+
+spec fn rows_ahead(lineup: Lineup) -> Int {
+  :walking(at) = lineup.phase else return 0
+  rows = lineup.rows
+  is_heading_up = any above in 0..at {
+    rows[above].indent == 0 and rows[above].place > rows[at].place
+  }
+
+  if is_heading_up { rows.size + 1 + at } else { rows.size - at }
 }
 
 // For proofs: as many rising places as there are rows can only be 0, 1, 2 and so on.
