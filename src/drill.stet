@@ -112,6 +112,16 @@ spec fn asks(cards: [Card], question: Question) -> Bool {
   any card in cards { card.question == question }
 }
 
+// If the item at `at` went wrong, and has to be between its two neighbors, that's asked.
+spec fn asks_between(cards: [Card], precedence: Precedence, grade: Grade, at: Int) -> Bool {
+  order = grade.corrected
+  if not 0 < at < order.size - 1 { return true }
+  grade.kept.has(order[at])
+    or not precedence.must_precede(order[at - 1], order[at])
+    or not precedence.must_precede(order[at], order[at + 1])
+    or asks(cards, :between(order[at - 1], order[at + 1]))
+}
+
 // Asks for each troublesome item's nearest required neighbors, and then for the item itself. The
 // cards go by kind, so that those about one item are spread out.
 pub fn cards(precedence: Precedence, grade: Grade) -> List<Card> {
@@ -124,12 +134,15 @@ pub fn cards(precedence: Precedence, grade: Grade) -> List<Card> {
       and (grade.kept.has(stated.second) or asks(result, :before(stated.second)))
   }
 
+  claim every at in 0..grade.corrected.size { asks_between(result, precedence, grade, at) }
+
   proof valid_order_has_no_clash(precedence, grade.corrected)
   var earlier = List<Card>(), later = List<Card>(), own = List<Card>()
   for at, item in grade.corrected {
     invariant every card in earlier { is_fair(card, precedence, grade) }
     invariant every card in later { is_fair(card, precedence, grade) }
     invariant every card in own { is_fair(card, precedence, grade) }
+    invariant every done in 0..at { asks_between(own, precedence, grade, done) }
     invariant every stated in precedence.stated {
       if grade.corrected[..at].has(stated.first) {
         grade.kept.has(stated.first) or asks(later, :after(stated.first))
