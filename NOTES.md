@@ -4,6 +4,9 @@
 - Several sets of entries may be equally small, as when two neighbors are swapped. Which one should be blamed? The spec speaks of items put too early, so a tie blames those.
 - The spec doesn't mention items that are left out. They're counted apart from the misplaced ones, and are drilled too.
 - Should progress be kept between runs? The spec doesn't ask for it, so nothing is saved.
+- Should a likely slip in a file be rejected? Today `A --> B` makes an item "A -", `A -> B # note` makes "B # note", and a line that starts with `#1` or a second `Title:` is taken for a comment or the title, along with its requirements. Rejecting these would also rule out such names, comments and titles.
+- Should case ever tell items apart? Today `mm -> Mm` is one item, and so a circle.
+- Should a question want a neighbor that's required? Today an item that can go anywhere is a right answer to nearly every question, since some valid order has it there. So one such name gets you through a drill.
 
 ## Rules that must always hold
 1. Any order that meets my requirements is accepted, and no other order is.
@@ -21,6 +24,7 @@
 - Requirements carry through an item that was left out: with A before B before C, saying just C and A has one misplaced.
 - "Belongs after" and "belongs before" name the farthest entry that stays and that the item has to pass.
 - A question that's missed or given up comes back after the others, until it's answered.
+- "Directly between" asks for the only item between the two, in some valid order.
 - There are no questions about an item that has no requirements.
 - Of several circles, the one shown is the shortest through the first requirement that closes any.
 - A file is rejected if it has no items, or a control character other than a tab within a line. Lines end in LF or CR LF. If any file is rejected, the program doesn't start.

@@ -42,15 +42,15 @@ If the requirements form a circle, the program shows it and exits with 1:
 
 ## What's proved
 
-The proofs begin once a file has been read into items and requirements, and end before anything is drawn. They're about calls that return, so they don't rule out a panic.
+The proofs begin once a file has been read into items and requirements, and end before anything is drawn. They're about calls that return, so they don't rule out a panic. Which key does what is only tested.
 
 **Lists**
 - A list is rejected for a circle exactly when no order can satisfy it.
 - Each step of that circle is one of the list's requirements. (Checked.)
 
 **Names**
-- A name that's typed in full is taken for that item, however near the other names are. That case and spacing are ignored in this, and that symbols and accents aren't, is only tested.
-- Enter adds just the item that what you typed was matched to, never one that was already said, and adds nothing if it's refused. The last entry brings a grade of exactly those entries.
+- A name that's typed in full is taken for that item, however near the other names are. That case, spacing and invisible characters are ignored in this, and that symbols and accents aren't, is only tested.
+- Enter adds just the item that what you typed was matched to, never one that was already said, and adds nothing if it's refused. The last entry brings a grade of exactly those entries, and so does stopping early. Taking one back removes just the last.
 
 **Grades** (all checked)
 - An attempt is accepted exactly when it has every item and meets every requirement.
@@ -59,20 +59,20 @@ The proofs begin once a file has been read into items and requirements, and end 
 - The corrected order has every item once, meets every requirement, and leaves the entries that weren't blamed in the order that they were typed.
 
 **The animation**
-- It starts with the entries as they were typed, a row with no fault never steps out, and once it has settled the rows are in the corrected order. That it does settle is only tested.
+- It starts with the entries as they were typed, a row with no fault never steps out, and once it has settled the rows are in the corrected order. It can't keep moving forever: stepping out ends in the pause, and the walk ends with it settled.
 
 **Questions**
-- An answer is marked right exactly when some valid order has it in that place. A question leaves the queue only when it's answered right.
+- An answer is marked right exactly when some valid order has it in that place, right next to the items that the question names. A question leaves the queue only when it's answered right.
 - Each question, or the answer that it shows, names an item that went wrong, and that answer is a right one.
-- For each item that went wrong, there's a question about what's just before it if anything must precede it, and about what's just after it if anything must follow.
-- Passing these questions and your answers between the screen and the drill is only tested.
+- For each item that went wrong, there's a question about what's just before it if anything must precede it, and about what's just after it if anything must follow. If it has to be between its two neighbors in the corrected order, that's asked too.
+- The questions are those for the grade that you were just shown. What's judged is the item that your answer was matched to, and an answer that's refused leaves the questions as they were.
 
 "Checked" means that the rule is checked on every call. A search proposes the circle, or the entries to blame along with evidence that no fewer will do, and a proved check confirms that or panics. That the searches always pass is only tested. The one for entries is tried on every way that up to six entries can clash, on drawn lists of up to 120 items with branches, and on three lists of 1,000.
 
 ## What's only tested
 
-- **Reading a file.** Drawn lists are written in the ways that the format allows, and have to read back with the same items and requirements, or with a circle that has the file's own names and line numbers.
-- **Partial names and slips,** against a plain model, on names that are nearly the same.
+- **Reading a file.** Drawn lists are written in the ways that the format allows, and have to read back with the same items and requirements, or with a circle that has the file's own names and line numbers. Invisible characters have to make no difference, and control characters have to be reported.
+- **Partial names and slips,** against a plain model, on names that are nearly the same. Signs and punctuation mustn't lead a word to the wrong item.
 - **Which circle is shown, and who is blamed in a tie,** against plain models.
-- **The screens.** Drawn games of five items are played by their keys. The counts, marks, notes and questions are read off the screen, and judged by trying every order.
+- **The screens.** Drawn games of five items are played by their keys. The counts, marks, notes and questions are read off the screen, and judged by trying every order. The prompt has to stay in sight on screens as small as 40 by 8, and a long list has to scroll to a row that's out of line.
 - **The other keys, and starting and stopping,** mostly by examples. test/run.stet plays two lists of 1,000 items through the built program.

@@ -162,7 +162,7 @@ fn complete(precedence: Precedence, entries: [Item], kept: [Item]) -> List<Item>
 }
 
 // An item that came too early takes the first place that it can, and any other takes the last, so
-// that neither goes farther than it has to.
+// that neither goes farther than the items that are already in `order` make it.
 fn fit_in(precedence: Precedence, edit order: List<Item>, item: Item, was_early: Bool) {
   proved require are_items(order, precedence.size), has_no_clash(precedence, order)
   proved require item < precedence.size, not order.has(item)
