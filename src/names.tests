@@ -212,3 +212,8 @@ test "a word is never taken for an item that lacks its sign, or over the only on
     }
   }
 }
+
+test "a word with a sign is found whatever punctuation is around it" {
+  (open, close) = each(("(", ")"), ("", ","), ("“", "”"), ("x/", "/y"))
+  for word in signed_words { expect find(["Type {open}{word}{close}"], word) == :one(0) }
+}
