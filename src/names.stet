@@ -79,26 +79,28 @@ fn has_in_order(name: [Text], typed: [Text], is_same: fn(Str, Str) -> Bool) -> B
 // A sign, as in C# or -5, counts as a word. Other marks only separate words.
 fn words(text: Str) -> List<Text> {
   var spaced = ""
-  for word in unicode.words(text) {
-    chars = word.char_list()
-    for at, char in chars {
-      if sign(char, is_at_one_end: (at == 0) != (at == chars.size - 1)) is some(plain) {
-        spaced.add(" {plain} ")
-      } else {
-        spaced.push_char(if unicode.is_punctuation_or_symbol(char) { ' ' } else { char })
-      }
+  chars = text.char_list()
+  for at, char in chars {
+    touches_one_word = is_in_word(chars.get(at - 1)) != is_in_word(chars.get(at + 1))
+    if sign(char, touches_one_word) is some(plain) {
+      spaced.add(" {plain} ")
+    } else {
+      spaced.push_char(if is_in_word(char) { char } else { ' ' })
     }
-
-    spaced.push(' ')
   }
 
   spaced.words().map(word => "{word}")
 }
 
-// The sign that a character of a word stands for, as it's written on a keyboard if it can be.
-fn sign(char: Char, is_at_one_end: Bool) -> Char? {
+fn is_in_word(char: Char?) -> Bool {
+  char is some(found) and found != ' ' and not unicode.is_punctuation_or_symbol(found)
+}
+
+// The sign that a character stands for, as it's written on a keyboard if it can be. A dash that
+// joins two words, or stands alone, isn't one.
+fn sign(char: Char, touches_one_word: Bool) -> Char? {
   match (char, unicode.category(char)) {
-    ('−', _) | (_, :dash_punctuation) => if is_at_one_end { '-' } else { none }
+    ('−', _) | (_, :dash_punctuation) => if touches_one_word { '-' } else { none }
     ('♯', _) => '#'
     ('#' | '%' | '♭' | '♮', _) | (_, :math_symbol | :currency_symbol) => char
     else => none
