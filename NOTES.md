@@ -1,11 +1,7 @@
 # Notes
 
 ## Open questions
-- Several sets of entries may be equally small, as when two neighbors are swapped. Which one should be blamed? The spec speaks of items put too early, so a tie blames those.
-- The spec doesn't mention items that are left out. They're counted apart from the misplaced ones, and are drilled too.
-- Should progress be kept between runs? The spec doesn't ask for it, so nothing is saved.
 - Should a likely slip in a file be rejected? Today `A --> B` makes an item "A -", `A -> B # note` makes "B # note", and a line that starts with `#1` or a second `Title:` is taken for a comment or the title, along with its requirements. Rejecting these would also rule out such names, comments and titles.
-- Should case ever tell items apart? Today `mm -> Mm` is one item, and so a circle.
 - Should a question want a neighbor that's required? Today an item that can go anywhere is a right answer to nearly every question, since some valid order has it there. So one such name gets you through a drill.
 
 ## Rules that must always hold
@@ -18,9 +14,12 @@
 
 ## Other rules
 - An entry that's unknown, fits several items or was already said is refused, and isn't a mistake. Nor is an answer that's unknown or fits several items.
+- Case never tells items apart, so `mm -> Mm` is one item, and a circle.
 - A slip is forgiven only in a word of four or more letters with no digits. Words have to be typed in the name's order.
 - A sign, as in C#, A+, $5 or -5, counts as a word: it can be left out, but one that's typed has to be in the name. Other punctuation matters only in choosing among the items that fit, where one that has it as it was typed wins.
 - An attempt is graded as soon as its last item is entered.
+- If several sets of entries are equally small, as when two neighbors are swapped, the tie blames the item that came too early.
+- Items that are left out are counted apart from the misplaced ones, and are drilled too.
 - Requirements carry through an item that was left out: with A before B before C, saying just C and A has one misplaced.
 - "Belongs after" and "belongs before" name the farthest entry that stays and that the item has to pass.
 - A question that's missed or given up comes back after the others, until it's answered.
