@@ -6,6 +6,7 @@ import ./samples
 const up = "\x1b[A"
 const down = "\x1b[B"
 const escape = "\x1b"
+const erase = "\x15"
 
 // The menu starts on the planets.
 const to_shop = "{down}{down}"
@@ -181,6 +182,44 @@ test "there are no questions about an item that can go anywhere" {
   expect player.press("\ra\rb\t{to_questions}").contains("nothing to ask")
 }
 
+const shop_without_sweeping = "{to_shop}\rdoor\ralarm\rlights\rtill\rcoffee\rsign\r\t"
+
+test "an answer that can go there but needn't is refused, and the question stays" {
+  var player = Player()
+  player.press("{shop_without_sweeping}{to_questions}")
+  for answer in ["coffee", "till"] {
+    screen = player.press("{answer}\r")
+    expect screen.contains(
+      "That can go there, but name one that has to come before Sweep the floor."
+    )
+    expect screen.contains("just before Sweep the floor?") and screen.contains("0 of 3 answered")
+    player.press(erase)
+  }
+
+  expect player.press("lights\r").contains("Right: Switch on the lights.")
+}
+
+test "a wrong answer sends its question to the back, and a refused one doesn't" {
+  var player = Player()
+  player.press("{shop_without_sweeping}{to_questions}")
+  expect player.press("lights\r").contains("just after Sweep the floor?")
+  expect player.press("door\r").contains("Not Unlock the door.")
+  expect player.press("\rcoffee\r")
+    .contains("name one that has to come after Switch on the lights.")
+  screen = player.press("{erase}till\r")
+  expect screen.contains("2 of 3 answered") and screen.contains("just after Sweep the floor?")
+  expect player.press("sign\r").contains("3 of 3 answered")
+}
+
+test "an item that can go anywhere answers no question" {
+  var player = Player { ..Player(), app: App([deck.parse("Wash -> Rinse -> Dry\nHum", "")]) }
+  player.press("\rhum\rwash\rdry\r\t{to_questions}")
+  expect player.press("hum\r").contains("has to come before Rinse.")
+  expect player.press("{erase}wash\rhum\r").contains("has to come after Rinse.")
+  screen = player.press("{erase}dry\rhum\r")
+  expect screen.contains("directly between Wash and Dry?") and screen.contains("Not Hum.")
+}
+
 type Choices = List<u8> where it.size <= 400
 
 test "Esc leads to the menu after any keys, on any screen size" (
@@ -188,7 +227,7 @@ test "Esc leads to the menu after any keys, on any screen size" (
   rows: u8,
   choices: Choices,
 ) {
-  keys = ["\r", "\r\r", "\t", up, down, "s", "r", "\x15", "mars\r", "venus\r", "earth\r"]
+  keys = ["\r", "\r\r", "\t", up, down, "s", "r", erase, "mars\r", "venus\r", "earth\r"]
   var player = Player((Int(columns), Int(rows)))
   for choice in choices { player.press(keys[choice % keys.size]) }
   player.wait(1)
@@ -235,7 +274,7 @@ test "what's typed and its refusal are always in sight, and so are a question an
   for keys in ["\rash\rcedar\relm\r", "fir\t{to_questions}", "ash\r", "cedar\r"] {
     screen = player.press("{keys}oak\r")
     expect shows(screen, "That isn't on this list. > oak")
-    player.press("\x15")
+    player.press(erase)
   }
 
   if extra_words == 0 and rows >= 10 or extra_words <= 40 and columns >= 80 and rows >= 24 {
