@@ -32,6 +32,21 @@ spec fn is_answer_in(placing: Placing, question: Question, answer: Item) -> Bool
   }
 }
 
+spec fn is_ahead(placing: Placing, first: Item, second: Item) -> Bool {
+  first < placing.places.size
+    and second < placing.places.size
+    and placing.places[first] < placing.places[second]
+}
+
+// `answer` is on the side that's asked for of each item that the question names, near or far.
+spec fn is_on_its_side(placing: Placing, question: Question, answer: Item) -> Bool {
+  match question {
+    :before(item) => is_ahead(placing, answer, item)
+    :after(item) => is_ahead(placing, item, answer)
+    :between(first, last) => is_ahead(placing, first, answer) and is_ahead(placing, answer, last)
+  }
+}
+
 pub fn Question.accepts(self, precedence: Precedence, answer: Item) -> Bool {
   // An answer that's true of some valid order is never refused.
   claim every placing: Placing {
@@ -256,6 +271,14 @@ pub spec fn is_answered(before: Drill, after: Drill, precedence: Precedence, giv
 pub fn Drill.answer(edit self, precedence: Precedence, given: Item?) {
   require not @waiting.is_empty()
   claim is_answered(old self, self, precedence, given)
+
+  // A question can't be passed by naming an item that could as well be on the other side.
+  claim every placing: Placing {
+    if @waiting.size < (old @waiting).size
+        and satisfies(placing, precedence.size, precedence.stated) {
+      given is some(item) and is_on_its_side(placing, (old @waiting)[0].question, item)
+    }
+  }
 
   card = @waiting.remove(0)
   is_right = given is some(item) and card.question.accepts(precedence, item)

@@ -452,6 +452,13 @@ fn fits(orders: [List<Item>], question: [Item?], answer: Item) -> Bool {
   orders.any(order => order.find(run[0]) is some(at) and order[at..].first_items(run.size) == run)
 }
 
+// Some order has the answer in the blank, and none has it on the other side of a neighbor.
+fn is_right(orders: [List<Item>], question: [Item?], answer: Item) -> Bool {
+  run = question.map(item => item else answer)
+  fits(orders, question, answer)
+    and every at in 1..run.size { always_precedes(orders, run[at - 1], run[at]) }
+}
+
 test "the questions on the screen are about the marked rows, and are marked as they read" (
   seed: u64,
 ) {
@@ -468,24 +475,34 @@ test "the questions on the screen are about the marked rows, and are marked as t
   while shown_question(player.press("")) is some(question) {
     expect not answered.has(question)
     expect panel_lines(player.press(""))[0].starts_with("{answered.size} of ")
-    expect marked.any(item => question.has(item) or fits(orders, question, item))
+    expect marked.any(item => question.has(item) or is_right(orders, question, item))
 
-    // The first try is a guess, and the second is right.
-    var answer = rng.below(small_size)
-    if missed.has(question) {
-      answer = List
-          .filled_by(small_size, item => item)
-          .first_where(item => fits(orders, question, item))
-        else panic("the question has an answer")
+    // Every answer that merely fits is refused, and changes nothing above the prompt.
+    asking = panel_lines(player.press(""))
+    side = asking[1].trim_prefix("What comes just ").trim_suffix("?")
+    for item, tree in trees {
+      if not fits(orders, question, item) or is_right(orders, question, item) { continue }
+      screen = player.press("{tree}\r")
+      expect shows(screen, "That can go there, but name one that has to come {side}. > {tree}")
+      expect panel_lines(screen)[..3] == asking[..3]
+      player.press(erase)
     }
 
+    // Of the other answers, the first try is a guess, and the second is right.
+    choices = List
+      .filled_by(small_size, item => item)
+      .filter(
+        item => is_right(orders, question, item)
+          or not (missed.has(question) or fits(orders, question, item))
+      )
+    answer = rng.choice(choices) else panic("the question has an answer")
     screen = player.press("{trees[answer]}\r")
-    if fits(orders, question, answer) {
+    if is_right(orders, question, answer) {
       answered.push(question)
       expect screen.contains("Right: {trees[answer]}.") or any item, tree in trees {
         screen.contains("Right. {tree} can go there too.")
           and item != answer
-          and fits(orders, question, item)
+          and is_right(orders, question, item)
       }
     } else {
       missed.push(question)
@@ -493,7 +510,7 @@ test "the questions on the screen are about the marked rows, and are marked as t
       shown = panel_lines(screen)[2].split_text(" → ").map(name => tree_named(name))
       blank = question.find_where(item => item is none) else panic("a question has a blank")
       expect shown == question.map(item => item else shown[blank])
-      expect fits(orders, question, shown[blank])
+      expect is_right(orders, question, shown[blank])
       player.press("\r")
     }
   }
