@@ -2,15 +2,15 @@
 
 ## Open questions
 - Should a likely slip in a file be rejected? Today `A --> B` makes an item "A -", `A -> B # note` makes "B # note", and a line that starts with `#1` or a second `Title:` is taken for a comment or the title, along with its requirements. Rejecting these would also rule out such names, comments and titles.
-- Should a question want a neighbor that's required? Today an item that can go anywhere is a right answer to nearly every question, since some valid order has it there. So one such name gets you through a drill.
 
 ## Rules that must always hold
 1. Any order that meets my requirements is accepted, and no other order is.
 2. I'm never blamed for more entries than have to move. One item far too early is one mistake.
 3. The corrected order has every item once, meets every requirement, and moves only the entries that were blamed.
 4. A list is rejected for a circle exactly when no order could satisfy it, and the circle that I'm shown is made of my own requirements.
-5. The follow-up questions are about the items that I got wrong, and an answer that some valid order bears out is never marked wrong. No other answer is marked right.
+5. The follow-up questions are about the items that I got wrong, and an answer that some valid order bears out is never marked wrong. Such an answer is marked right only if the requirements also put it on that side of each item that the question names. No other answer is marked right.
 6. A name that I type in full is never taken for another item.
+7. Every question has a right answer, and Tab shows one, so I can always finish a drill.
 
 ## Other rules
 - An entry that's unknown, fits several items or was already said is refused, and isn't a mistake. Nor is an answer that's unknown or fits several items.
@@ -22,6 +22,7 @@
 - Items that are left out are counted apart from the misplaced ones, and are drilled too.
 - Requirements carry through an item that was left out: with A before B before C, saying just C and A has one misplaced.
 - "Belongs after" and "belongs before" name the farthest entry that stays and that the item has to pass.
+- An answer that can stand in that place, but needn't be on that side, is refused with a message of its own. As with an unknown name, the question and what was typed stay, and nothing is missed.
 - A question that's missed or given up comes back after the others, until it's answered.
 - "Directly between" asks for the only item between the two, in some valid order.
 - There are no questions about an item that has no requirements.

@@ -17,6 +17,8 @@ A terminal trainer for lists whose order matters. You type the items from memory
 
 The last row always shows the keys. Pick a list and press Enter, or `s` to study it first. Type each item and Enter. A word or two will do if only one item has them, and a slip of one letter is forgiven. Up takes an entry back, Tab stops when you can't remember more, and Esc returns to the lists, where `q` quits.
 
+A question wants a neighbor that the list requires to be on that side. An item that merely can go there is refused, and isn't a miss. Tab shows a right answer.
+
 ## Writing a list
 
     title: Making tea
@@ -62,7 +64,7 @@ The proofs begin once a file has been read into items and requirements, and end 
 - It starts with the entries as they were typed, a row with no fault never steps out, and once it has settled the rows are in the corrected order. It can't keep moving forever: stepping out ends in the pause, and the walk ends with it settled.
 
 **Questions**
-- An answer is marked right exactly when some valid order has it in that place, right next to the items that the question names. A question leaves the queue only when it's answered right.
+- An answer is marked wrong exactly when no valid order has it in that place, right next to the items that the question names. Any other is marked right if every valid order has it on that side of each of them, and is refused if not. A question leaves the queue only when it's answered right.
 - Each question, or the answer that it shows, names an item that went wrong, and that answer is a right one.
 - For each item that went wrong, there's a question about what's just before it if anything must precede it, and about what's just after it if anything must follow. If it has to be between its two neighbors in the corrected order, that's asked too.
 - The questions are those for the grade that you were just shown. What's judged is the item that your answer was matched to, and an answer that's refused leaves the questions as they were.

@@ -1,7 +1,7 @@
 // Where the user is in a session, and what they can do from there. It knows nothing of the
 // terminal.
 import ./deck { Deck }
-import ./drill { Drill, cards, is_answered }
+import ./drill { Drill, Question, cards, is_answered, is_refused }
 import ./grade { Grade, are_items, is_grade_for }
 import ./lineup { Lineup }
 import ./names
@@ -15,7 +15,7 @@ pub type Screen =
   | drill(Drill)
 
 // Why what was typed wasn't taken. None of these counts as a mistake.
-pub type Refusal = unknown | ambiguous | repeated(Item)
+pub type Refusal = unknown | ambiguous | repeated(Item) | not_required(Question)
 
 // The decks are frozen because the event loop copies the whole App at each key.
 pub type App {
@@ -149,8 +149,11 @@ pub fn App.submit_answer(edit self) {
   // The item that's named is judged against the first question, and what's refused isn't a miss.
   claim if old @screen is :drill(before) {
     @screen is :drill(after) and match names.find(@deck().names, old @typed) {
-      :one(item) if not (old @typed).is_blank() =>
+      :one(item) if not (old @typed).is_blank() => if is_refused(before, @deck().precedence, item) {
+        identical(after, before) and @refusal == some(:not_required(before.waiting[0].question))
+      } else {
         is_answered(before, after, @deck().precedence, item)
+      }
       else => identical(after, before)
     }
   }
@@ -168,7 +171,13 @@ pub fn App.give_up(edit self) {
 
 fn App.answer(edit self, given: Item?) {
   deck = @deck()
-  if edit @screen is :drill(questions) { questions.answer(deck.precedence, given) }
+  if edit @screen is :drill(questions) {
+    questions.answer(deck.precedence, given) catch refused {
+      @refusal = :not_required(refused.question)
+      return
+    }
+  }
+
   @clear_prompt()
 }
 

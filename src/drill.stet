@@ -47,8 +47,43 @@ spec fn is_on_its_side(placing: Placing, question: Question, answer: Item) -> Bo
   }
 }
 
-pub fn Question.accepts(self, precedence: Precedence, answer: Item) -> Bool {
-  // An answer that's true of some valid order is never refused.
+// A `possible` answer can stand in that place, but needn't be on that side. It's neither right nor
+// wrong.
+pub type Mark = right | possible | wrong
+
+pub fn Question.mark(self, precedence: Precedence, answer: Item) -> Mark {
+  // An answer is wrong exactly when no valid order has it in that place.
+  claim (result is not :wrong) == any placing: Placing {
+    satisfies(placing, precedence.size, precedence.stated) and is_answer_in(placing, self, answer)
+  }
+
+  // Any other is right exactly when every valid order has it on that side.
+  claim if result is not :wrong {
+    (result is :right) == every placing: Placing {
+      if satisfies(placing, precedence.size, precedence.stated) {
+        is_on_its_side(placing, self, answer)
+      }
+    }
+  }
+
+  if not @allows(precedence, answer) { return :wrong }
+  is_required = match self {
+    :before(item) => precedence.must_precede(answer, item)
+    :after(item) => precedence.must_precede(item, answer)
+    :between(first, last) =>
+      precedence.must_precede(first, answer) and precedence.must_precede(answer, last)
+  }
+
+  spec run = run_of(self, answer)
+  prove is_required
+    or not is_on_its_side(placing_late(precedence, run[0]), self, answer)
+    or not is_on_its_side(placing_late(precedence, answer), self, answer)
+
+  if is_required { :right } else { :possible }
+}
+
+fn Question.allows(self, precedence: Precedence, answer: Item) -> Bool {
+  // An answer that's true of some valid order is always allowed.
   claim every placing: Placing {
     if satisfies(placing, precedence.size, precedence.stated)
         and is_answer_in(placing, self, answer) {
@@ -56,14 +91,14 @@ pub fn Question.accepts(self, precedence: Precedence, answer: Item) -> Bool {
     }
   }
 
-  // No other answer is accepted.
+  // No other answer is.
   claim if result {
     any placing: Placing {
       satisfies(placing, precedence.size, precedence.stated) and is_answer_in(placing, self, answer)
     }
   }
 
-  is_accepted = match self {
+  is_allowed = match self {
     :before(item) => can_be_adjacent(precedence, answer, item)
     :after(item) => can_be_adjacent(precedence, item, answer)
     :between(first, last) => can_be_adjacent(precedence, first, answer)
@@ -72,7 +107,7 @@ pub fn Question.accepts(self, precedence: Precedence, answer: Item) -> Bool {
   }
 
   spec run = run_of(self, answer)
-  prove if is_accepted {
+  prove if is_allowed {
     any placing: Placing {
       satisfies(placing, precedence.size, precedence.stated) and is_answer_in(placing, self, answer)
     }
@@ -82,7 +117,7 @@ pub fn Question.accepts(self, precedence: Precedence, answer: Item) -> Bool {
     prove is_answer_in(placing, self, answer)
   }
 
-  is_accepted
+  is_allowed
 }
 
 fn can_be_adjacent(
@@ -115,9 +150,9 @@ fn can_be_adjacent(
   true
 }
 
-// The card names an item that was misplaced or left out, and the answer that it shows is accepted.
+// The card names an item that was misplaced or left out, and the answer that it shows is right.
 spec fn is_fair(card: Card, precedence: Precedence, grade: Grade) -> Bool {
-  card.question.accepts(precedence, card.answer)
+  card.question.mark(precedence, card.answer) is :right
     and any item in run_of(card.question, card.answer) {
       grade.corrected.has(item) and not grade.kept.has(item)
     }
@@ -251,6 +286,13 @@ pub fn Drill.new(take waiting: List<Card>) -> Drill {
   Drill { total: waiting.size, waiting }
 }
 
+// An answer to the first question that's neither right nor wrong.
+pub spec fn is_refused(drill: Drill, precedence: Precedence, given: Item?) -> Bool {
+  drill.waiting.size > 0
+    and given is some(item)
+    and drill.waiting[0].question.mark(precedence, item) is :possible
+}
+
 // A right answer is marked right and ends its card, and no other card is lost.
 pub spec fn is_answered(before: Drill, after: Drill, precedence: Precedence, given: Item?) -> Bool {
   before.waiting.size > 0
@@ -258,7 +300,7 @@ pub spec fn is_answered(before: Drill, after: Drill, precedence: Precedence, giv
     and verdict.card == before.waiting[0]
     and verdict.given == given
     and verdict.is_right
-      == (given is some(item) and verdict.card.question.accepts(precedence, item))
+      == (given is some(item) and verdict.card.question.mark(precedence, item) is :right)
     and after.waiting
       == if verdict.is_right {
         before.waiting[1..]
@@ -267,10 +309,17 @@ pub spec fn is_answered(before: Drill, after: Drill, precedence: Precedence, giv
       }
 }
 
-// `given` is none if the user gave up.
+pub data NotRequired { question: Question }
+
+// `given` is none if the user gave up. It fails if the answer is neither right nor wrong.
 pub fn Drill.answer(edit self, precedence: Precedence, given: Item?) {
   require not @waiting.is_empty()
-  claim is_answered(old self, self, precedence, given)
+  claim fails == is_refused(old self, precedence, given)
+  claim if fails {
+    identical(self, old self)
+  } else {
+    is_answered(old self, self, precedence, given)
+  }
 
   // A question can't be passed by naming an item that could as well be on the other side.
   claim every placing: Placing {
@@ -280,13 +329,37 @@ pub fn Drill.answer(edit self, precedence: Precedence, given: Item?) {
     }
   }
 
+  question = @waiting[0].question
+  is_right = match given.map(item => question.mark(precedence, item)) {
+    some(:right) => true
+    some(:possible) => fail NotRequired { question }
+    some(:wrong) | none => false
+  }
+
   card = @waiting.remove(0)
-  is_right = given is some(item) and card.question.accepts(precedence, item)
   if not is_right { @waiting.push(card) }
   @last_verdict = Verdict { card, given, is_right }
 }
 
 pub fn Drill.dismiss_verdict(edit self) { @last_verdict = none }
+
+// For proofs: a valid order in which only what must follow `item` does.
+spec fn placing_late(precedence: Precedence, item: Item) -> Placing {
+  require item < precedence.size
+  claim satisfies(result, precedence.size, precedence.stated)
+  claim every other in 0..precedence.size {
+    if is_ahead(result, item, other) { precedence.must_precede(item, other) }
+  }
+
+  base = some_placing(precedence)
+  span = (precedence.size + 1) * precedence.size
+  Placing {
+    places: range_list(0, precedence.size).map(other => {
+      place = base.places.get(other) else 0
+      if other == item or precedence.later[item].has(other) { place + span } else { place }
+    }),
+  }
+}
 
 // For proofs: the items of `run` are in a possible order, and nothing else has to come between
 // them.

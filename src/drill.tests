@@ -1,4 +1,4 @@
-import ./models { Puzzle, SmallItem, chain, requirements_of, valid_orders }
+import ./models { Puzzle, SmallItem, always_precedes, chain, requirements_of, valid_orders }
 
 const diamond = requirements_of([(0, 1), (0, 2), (1, 3), (2, 3)])
 
@@ -32,7 +32,7 @@ test "it doesn't ask what's between two items if several things are" {
 }
 
 test "something that isn't on the list is never the answer" {
-  expect not Question.after(2).accepts(Precedence.new(3, chain(3)), 3)
+  expect Question.after(2).mark(Precedence.new(3, chain(3)), 3) == :wrong
 }
 
 test "a missed card comes back after the others" {
@@ -45,7 +45,7 @@ test "a missed card comes back after the others" {
   expect drill.waiting.is_empty()
 }
 
-test "an answer is right just when some valid order has it there" (
+test "an answer is wrong if no order has it there, and else right if all have it on that side" (
   seed: u64,
   a: SmallItem,
   b: SmallItem,
@@ -58,7 +58,10 @@ test "an answer is right just when some valid order has it there" (
       is_possible = orders.any(
         order => order.find(run[0]) is some(at) and order[at..].first_items(run.size) == run
       )
-      expect question.accepts(precedence, answer) == is_possible
+      is_required = every at in 1..run.size { always_precedes(orders, run[at - 1], run[at]) }
+      mark = question.mark(precedence, answer)
+      expect (mark is :wrong) == not is_possible
+      expect (mark is :right) == (is_possible and is_required)
     }
   }
 }
@@ -69,7 +72,7 @@ test "the cards can be answered, and cover the troublesome items alone" (seed: u
   asked = cards(precedence, grade)
   expect Set.of(asked.map(card => card.question)).size == asked.size
   for card in asked {
-    expect card.question.accepts(precedence, card.answer)
+    expect card.question.mark(precedence, card.answer) == :right
     expect neighbors(card.question, card.answer).any(item => grade.troublesome().has(item))
   }
 

@@ -34,6 +34,10 @@ pub fn is_before(order: [Item], first: Item, second: Item) -> Bool {
   order.find(first) is some(early) and order.find(second) is some(late) and early < late
 }
 
+pub fn always_precedes(orders: [List<Item>], first: Item, second: Item) -> Bool {
+  orders.all(order => is_before(order, first, second))
+}
+
 pub fn valid_orders(requirements: [Requirement]) -> List<List<Item>> {
   small_orders.filter(order => requirements.all(each => is_before(order, each.first, each.second)))
 }

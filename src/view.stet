@@ -101,11 +101,19 @@ fn prompt(edit app: App) -> Bool {
     some(:unknown) => "That isn't on this list."
     some(:ambiguous) => "That fits more than one item. Type more of its name."
     some(:repeated(item)) => "You've already said {app.deck().names[item]}."
+    some(:not_required(question)) =>
+      "That can go there, but name one that has to come {side(app.deck().value, question)}."
   }
 
   var is_entered = false
   ui.column(() => {
-    ui.label(complaint, style: warning)
+    if app.refusal is some(:not_required(_)) {
+      // A narrow screen needs a second row to say what's wanted. More could push the prompt off.
+      ui.column(height: :at_most(2), () => ui.text(complaint, style: warning))
+    } else {
+      ui.label(complaint, style: warning)
+    }
+
     ui.row(gap: 1, () => {
       ui.label(">", style: heading)
       is_entered =
@@ -246,20 +254,27 @@ fn praise(deck: Deck, verdict: Verdict) -> Text {
 // Draws the question, and below it the same thing as a chain, with `blank` for the answer.
 fn show_question(deck: Deck, question: Question, blank: Str, chain_height: ui.Length = :auto) {
   names = deck.names
-  (place, left, right): (Text, Text, Text) = match question {
-    :before(item) => ("just before {names[item]}", "", " → {names[item]}")
-    :after(item) => ("just after {names[item]}", "{names[item]} → ", "")
-    :between(first, last) =>
-      ("directly between {names[first]} and {names[last]}", "{names[first]} → ", " → {names[last]}")
+  (nearness, left, right): (Str, Text, Text) = match question {
+    :before(item) => ("just", "", " → {names[item]}")
+    :after(item) => ("just", "{names[item]} → ", "")
+    :between(first, last) => ("directly", "{names[first]} → ", " → {names[last]}")
   }
 
-  ui.text("What comes {place}?", style: heading)
+  ui.text("What comes {nearness} {side(deck, question)}?", style: heading)
   ui.row(height: chain_height, padding: (4, 0), () => {
     ui.styled_text(
       [Run { text: left }, Run { text: blank, style: warning }, Run { text: right }],
       width: :fill,
     )
   })
+}
+
+fn side(deck: Deck, question: Question) -> Text {
+  match question {
+    :before(item) => "before {deck.names[item]}"
+    :after(item) => "after {deck.names[item]}"
+    :between(first, last) => "between {deck.names[first]} and {deck.names[last]}"
+  }
 }
 
 fn numbered(

@@ -1,6 +1,6 @@
 // A Session runs the view with no terminal.
 import random
-import ./models { Puzzle, fewest_moves, is_before, small_size, valid_orders }
+import ./models { Puzzle, always_precedes, fewest_moves, is_before, small_size, valid_orders }
 import ./samples
 
 const up = "\x1b[A"
@@ -211,6 +211,15 @@ test "a wrong answer sends its question to the back, and a refused one doesn't" 
   expect player.press("sign\r").contains("3 of 3 answered")
 }
 
+test "Tab shows a right answer after a refusal, and clears it" {
+  var player = Player()
+  screen = player.press("{shop_without_sweeping}{to_questions}coffee\r\t")
+  expect screen.contains("Switch on the lights → Sweep the floor") and not screen.contains("Not ")
+  next = player.press("\r")
+  expect next.contains("just after Sweep the floor?")
+  expect not next.contains("can go there") and not next.contains("coffee")
+}
+
 test "an item that can go anywhere answers no question" {
   var player = Player { ..Player(), app: App([deck.parse("Wash -> Rinse -> Dry\nHum", "")]) }
   player.press("\rhum\rwash\rdry\r\t{to_questions}")
@@ -281,6 +290,18 @@ test "what's typed and its refusal are always in sight, and so are a question an
     expect shows(player.press(""), "What comes directly between {steps[0]} and {steps[2]}?")
     expect shows(player.press("elm\r"), "→ {steps[1]}")
   }
+}
+
+test "a refused answer is told which side is wanted, and stays in sight, on any screen" (
+  columns: Columns,
+  rows: Rows,
+  extra_words: ExtraWords,
+) {
+  var player =
+    Player.with_chain(["Ash", "Birch{" leaf".repeat(extra_words)} | Cedar"], (columns, rows))
+  screen = player.press("\rash\rcedar\t{to_questions}cedar\r")
+  expect shows(screen, "What comes just before Birch") and shows(screen, "> cedar")
+  expect shows(screen, "That can go there, but name one that has to come before Birch")
 }
 
 const long_chain = List.filled_by(40, at => "Step {at + 1}")
@@ -372,10 +393,6 @@ fn shown_rows(screen: Str) -> List<ShownRow> {
   }
 
   rows
-}
-
-fn always_precedes(orders: [List<Item>], first: Item, second: Item) -> Bool {
-  orders.all(order => is_before(order, first, second))
 }
 
 test "the review's counts, marks and notes are true of what was typed" (seed: u64) {
@@ -539,7 +556,7 @@ fn is_true_as_worded(order: [Item], words: [Str], answer: Item) -> Bool {
   distances.map(distance => distance.sign()) == signs
 }
 
-test "a question accepts just the answers that its words allow" (seed: u64) {
+test "a question marks wrong just the answers that its words rule out" (seed: u64) {
   puzzle = Puzzle(seed)
   orders = valid_orders(puzzle.precedence.stated)
   var player = Player.with_list(puzzle)
@@ -549,7 +566,7 @@ test "a question accepts just the answers that its words allow" (seed: u64) {
     wording = panel_lines(player.press(""))[1]
     words = wording.trim_suffix("?").words().list()
     for answer in 0..small_size {
-      expect card.question.accepts(puzzle.precedence, answer)
+      expect (card.question.mark(puzzle.precedence, answer) is not :wrong)
         == orders.any(order => is_true_as_worded(order, words, answer))
     }
 
