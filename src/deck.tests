@@ -15,6 +15,16 @@ test "arrows make a chain, which can go on over several lines" {
   expect stated(each("a -> b -> c", "a→b→c", "a\n-> b\n# note\n\n  -> c")) == "a<b b<c"
 }
 
+test "an arrow can be long, or drawn with dashes" {
+  expect stated("Wash --> Rinse\nRinse—>Dry\n  ---> Fold") == "Wash<Rinse Rinse<Dry Dry<Fold"
+}
+
+test "a dash or a > that's no part of an arrow stays in its name" {
+  expect parse("A+ -> A -> A- --> B+", "").names == ["A+", "A", "A-", "B+"]
+  expect parse("x > y -> z", "").names == ["x > y", "z"]
+  expect parse("A-→>B->>C--> -5 - > 6", "").names == ["A-", ">B", ">C", "-5 - > 6"]
+}
+
 test "a line with no leading arrow starts again" { expect stated("a -> b\nc -> d") == "a<b c<d" }
 
 test "the items in a group are free among themselves" {
