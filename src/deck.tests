@@ -88,7 +88,7 @@ test "an item that's repeated in a chain makes a circle" {
 }
 
 test "any mix of the format's marks is read or refused" (choices: List<u8>) {
-  pieces = ["a", "B", "b", "é", " ", "->", "→", "|", "\n", "#", "title:"]
+  pieces = ["a", "B", "b", "é", " ", "->", "→", "—", ">", "|", "\n", "#", "title:"]
   _ = complaint(choices.map(choice => pieces[choice % pieces.size]).join(""))
 }
 
@@ -105,6 +105,7 @@ const spellings: List<List<Text>> = [
   ["Subtitle: x > y", "subtitle:\u{a0}X > Y"],
   ["Title page", "title page"],
   ["- 1 -", "-  1  -"],
+  [">9–5 — >", ">9–5  —  >"],
 ]
 
 const skipped_lines: List<Text> = ["", " \t", "# C -> C#", "  #C", "title: C -> Café", "TITLE:"]
@@ -127,6 +128,13 @@ fn Writer.write(edit self, text: Str) {
   @lines[@lines.size - 1].add(padding + text)
 }
 
+fn Writer.write_arrow(edit self) {
+  if @rng.chance(0.3) { return @write("→") }
+  var arrow: Text = if @lines[@lines.size - 1].ends_with("-") { " " } else { "" }
+  for _ in 0..=@rng.below(4) { arrow.add(@pick(["-", "\u{2010}", "\u{2011}", "–", "—"])) }
+  @write("{arrow}>")
+}
+
 fn Writer.start_line(edit self) {
   while @rng.chance(0.3) { @lines.push(@pick(skipped_lines)) }
   @lines.push("")
@@ -137,7 +145,7 @@ fn Writer.write_chain(edit self, groups: [List<Item>]) {
   for at, group in groups {
     if at > 0 {
       if @rng.chance(0.3) { @start_line() }
-      @write(@pick([" ->", "→"]))
+      @write_arrow()
       for first in groups[at - 1] {
         for second in group {
           @statements.push(Statement { first, second, line: @lines.size })
@@ -224,7 +232,7 @@ test "a mark with no item after it is reported on its own line" (seed: u64) {
     .filled_by(writer.lines.size, at => at)
     .filter(at => not skipped_lines.has(writer.lines[at]))
   at = listing[writer.rng.below(listing.size)]
-  writer.lines[at].add(writer.pick([" ->", "→ ", "|", " -> -> C", "| | C", " -> | C"]))
+  writer.lines[at].add(writer.pick([" ->", " —->", "→ ", "|", " -> -> C", "| | C", " -> | C"]))
   expect parse(writer.text(), "") fails :missing_item(line) and line == at + 1
 }
 
@@ -245,10 +253,8 @@ test "characters that can't be seen don't change what a file says" (seed: u64) {
   for char in original.chars {
     pasted.push_char(char)
 
-    // Anywhere but inside "->" or "title:".
-    if not "-title".contains("{char.lower_ascii()}") and writer.rng.chance(0.3) {
-      pasted.add(extra)
-    }
+    // Anywhere but inside "title:".
+    if not "title".contains("{char.lower_ascii()}") and writer.rng.chance(0.3) { pasted.add(extra) }
   }
 
   expect complaint(pasted).replace(extra, "").words().list() == complaint(original).words().list()
