@@ -30,7 +30,7 @@ A question wants a neighbor that the list requires to be on that side. An item t
     Fetch a cup -> Drink
     Hum a tune
 
-`A -> B` says that A comes somewhere before B, and `→` works too. A line that starts with an arrow carries on from the one above. An item that no arrow touches can go anywhere. A name is the same item wherever it appears, whatever its case and spacing, and any invisible characters in it. The title is optional.
+`A -> B` says that A comes somewhere before B. An arrow is `→`, or `>` directly after one or more hyphens, en dashes or em dashes, as in `-->` or `—>`. So a name that ends in a dash needs a space before its arrow, as in `A- -> B+`. A line that starts with an arrow carries on from the one above. An item that no arrow touches can go anywhere. A name is the same item wherever it appears, whatever its case and spacing, and any invisible characters in it. The title is optional.
 
 If the requirements form a circle, the program shows it and exits with 1:
 

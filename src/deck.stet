@@ -62,7 +62,7 @@ pub fn parse(text: Str, default_title: Str) -> Deck {
     if line.cut(':') is (word, some(rest)) and word.equals_no_case_ascii("title") {
       if not names.key(rest).is_empty() { title = unicode.trim(rest) }
     } else {
-      draft.add_line(line.replace("→", "->"), index + 1)
+      draft.add_line(line, index + 1)
     }
   }
 
@@ -80,14 +80,17 @@ fn is_control(char: Char) -> Bool {
 }
 
 fn Draft.add_line(edit self, text: Str, line: Int) {
+  parts = split_at_arrows(text)
+
   // A leading arrow carries on from the line above.
-  if not text.starts_with("->") {
+  carries_on = parts[0].is_empty()
+  if not carries_on {
     @last_group.clear()
   } else if @last_group.is_empty() {
     fail Problem.missing_item(line)
   }
 
-  for part in text.trim_prefix("->").split_text("->") {
+  for part in parts[if carries_on { 1 } else { 0 }..] {
     var group = List<Item>()
     for name in part.split('|') { group.push(@item_named(name, line)) }
     for first in @last_group {
@@ -99,6 +102,35 @@ fn Draft.add_line(edit self, text: Str, line: Int) {
     @last_group = group
   }
 }
+
+fn split_at_arrows(text: Str) -> List<Str> {
+  var parts = List<Str>(), start = 0
+  for (at, char) in unicode.char_indices(text) {
+    part = match char {
+      '→' => text[start..at]
+      '>' => strip_dashes(text[start..at]) else continue
+      else => continue
+    }
+
+    parts.push(part)
+    start = at + char.utf8_size()
+  }
+
+  parts.push(text[start..])
+  parts
+}
+
+// Returns none if `text` doesn't end in a dash. Invisible characters go with the dashes, apart from
+// those before the first, which may be part of an emoji.
+fn strip_dashes(text: Str) -> Str? {
+  (_, ending) = unicode.split_suffix_where(text, char => is_dash(char) or names.is_invisible(char))
+  (_, dashes) = unicode.split_prefix_where(ending, names.is_invisible)
+  if dashes.is_empty() { none } else { text.strip_suffix(dashes) }
+}
+
+// U+2010 and U+2011 are the typeset hyphen and the no-break one, which look just like the plain
+// one.
+fn is_dash(char: Char) -> Bool { char is '-' | '\u{2010}' | '\u{2011}' | '–' | '—' }
 
 // Adds the item if it's new.
 fn Draft.item_named(edit self, written: Str, line: Int) -> Item {

@@ -25,6 +25,10 @@ test "a dash or a > that's no part of an arrow stays in its name" {
   expect parse("A-→>B->>C--> -5 - > 6", "").names == ["A-", ">B", ">C", "-5 - > 6"]
 }
 
+test "an emoji that touches an arrow stays whole" {
+  expect parse("❤\u{fe0f}->b", "").names == ["❤\u{fe0f}", "b"]
+}
+
 test "a line with no leading arrow starts again" { expect stated("a -> b\nc -> d") == "a<b c<d" }
 
 test "the items in a group are free among themselves" {
