@@ -72,6 +72,17 @@ test "a missing item is reported with its line" {
   expect parse(each("", "title: Nothing\n# note"), "") fails :no_items
 }
 
+test "a comment after a line's items is rejected, and so is a name that looks like one" {
+  line = each("Wash -> Rinse # cold water", "Wash -> Rinse #", "Dial -> Press # to confirm")
+  expect complaint(line)
+    == `line 1: a comment needs a line of its own, and a name can have "#" in quotes`
+}
+
+test "a name can have a # that doesn't stand alone" {
+  expect parse(`C# -> Gate #2 -> Press "#" to confirm`, "").names
+    == ["C#", "Gate #2", `Press "#" to confirm`]
+}
+
 test "a circle is drawn with the lines that make it" {
   expected = """
     its requirements form a circle, so no order can meet them
