@@ -116,6 +116,7 @@ const spellings: List<List<Text>> = [
   ["Henry VIII", "HENRY\tVIII"],
   ["C#", "c#"],
   ["C", "c"],
+  [`Press "#" at gate #2`, "press\t\"#\" at gate\t#2"],
   ["Café", "CAFE\u{301}"],
   ["Subtitle: x > y", "subtitle:\u{a0}X > Y"],
   ["Title page", "title page"],
@@ -123,7 +124,15 @@ const spellings: List<List<Text>> = [
   [">9–5 — >", ">9–5  —  >"],
 ]
 
-const skipped_lines: List<Text> = ["", " \t", "# C -> C#", "  #C", "title: C -> Café", "TITLE:"]
+const skipped_lines: List<Text> = [
+  "",
+  " \t",
+  "# C -> C# # 1",
+  "  #C",
+  "#",
+  "title: C -> Café # 1",
+  "TITLE:",
+]
 
 // `first` and `second` are rows of `spellings`.
 data Statement { first: Item, second: Item, line: Int }
@@ -241,14 +250,36 @@ test "a file's items and requirements are those that it states, or its circle is
   expect read == Set.of(meant).keys()
 }
 
+fn Writer.pick_line_of_items(edit self) -> Int {
+  listing = List.filled_by(@lines.size, at => at).filter(at => not skipped_lines.has(@lines[at]))
+  listing[@rng.below(listing.size)]
+}
+
 test "a mark with no item after it is reported on its own line" (seed: u64) {
   var writer = written(seed)
-  listing = List
-    .filled_by(writer.lines.size, at => at)
-    .filter(at => not skipped_lines.has(writer.lines[at]))
-  at = listing[writer.rng.below(listing.size)]
+  at = writer.pick_line_of_items()
   writer.lines[at].add(writer.pick([" ->", " —->", "→ ", "|", " -> -> C", "| | C", " -> | C"]))
   expect parse(writer.text(), "") fails :missing_item(line) and line == at + 1
+}
+
+test "a # that stands alone anywhere among a line's items is reported, and no other is" (
+  seed: u64,
+) {
+  var writer = written(seed)
+  at = writer.pick_line_of_items()
+  words = unicode.words(writer.lines[at]).map(word => "{word}")
+  cut = 1 + writer.rng.below(words.size)
+  (head, tail) = (words[..cut].join(" "), words[cut..].join(" "))
+  gaps: List<Text> = ["", " ", "\t", "\u{a0}"]
+  mark = writer.pick(["#", "\u{200b}#", "#\u{200b}"])
+  for before in gaps {
+    for after in gaps {
+      writer.lines[at] = "{head}{before}{mark}{after}{tail}"
+      stands_alone = before != "" and (after != "" or tail == "")
+      expect complaint(writer.text()).starts_with("line {at + 1}: a comment needs a line")
+        == stands_alone
+    }
+  }
 }
 
 test "characters that can't be seen don't change what a file says" (seed: u64) {
