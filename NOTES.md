@@ -1,7 +1,7 @@
 # Notes
 
 ## Open questions
-- Should a likely slip in a file be rejected? Today `A -> B # note` makes "B # note", and a line that starts with `#1` or a second `Title:` is taken for a comment or the title, along with its requirements. Rejecting these would also rule out such names, comments and titles.
+- Should a likely slip in a file be rejected? Today a line that starts with `#1` or a second `Title:` is taken for a comment or the title, along with its requirements. Rejecting these would also rule out such comments and titles.
 
 ## Rules that must always hold
 1. Any order that meets my requirements is accepted, and no other order is.
@@ -28,4 +28,5 @@
 - There are no questions about an item that has no requirements.
 - Of several circles, the one shown is the shortest through the first requirement that closes any.
 - An arrow can mix its dashes, and its hyphens can be typeset or no-break ones. Invisible characters in it are ignored. `→` takes no dashes, so `A-→B` has the item A-.
+- Next to a `#`, any kind of space counts as one, such as a no-break space, and invisible characters are ignored.
 - A file is rejected if it has no items, or a control character other than a tab within a line. Lines end in LF or CR LF. If any file is rejected, the program doesn't start.

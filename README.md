@@ -32,6 +32,9 @@ A question wants a neighbor that the list requires to be on that side. An item t
 
 `A -> B` says that A comes somewhere before B. An arrow is `→`, or `>` directly after one or more hyphens, en dashes or em dashes, as in `-->` or `—>`. So a name that ends in a dash needs a space before its arrow, as in `A- -> B+`. A line that starts with an arrow carries on from the one above. An item that no arrow touches can go anywhere. A name is the same item wherever it appears, whatever its case and spacing, and any invisible characters in it. The title is optional.
 
+A likely slip is rejected: the program names the file and its first bad line, and exits with 1. The text of a title or a comment may hold arrows and `#` freely.
+- A comment needs a line of its own. A line of items can't have a `#` with a space or tab before it, and a space, a tab or the line's end after it. A name can have one in quotes, as in `Press "#" to confirm`, and `C#` and `Gate #2` are fine.
+
 If the requirements form a circle, the program shows it and exits with 1:
 
     say-them: hens.txt: its requirements form a circle, so no order can meet them

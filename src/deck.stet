@@ -17,6 +17,7 @@ pub type Problem =
   | no_items
   | missing_item(line: Int)
   | control_char(line: Int, char: Char)
+  | lone_hash(line: Int)
   | circle(List<Link>)
 
 pub fn Problem.explain(self) -> Text {
@@ -25,6 +26,8 @@ pub fn Problem.explain(self) -> Text {
     :missing_item(line) => "line {line}: each -> and | needs an item on both sides"
     :control_char(line, char) =>
       "line {line}: it has a control character, U+{Int(char).hex(4).upper_ascii()}"
+    :lone_hash(line) =>
+      "line {line}: a comment needs a line of its own, and a name can have \"#\" in quotes"
     :circle(links) => "its requirements form a circle, so no order can meet them\n\n{draw(links)}"
   }
 }
@@ -80,6 +83,8 @@ fn is_control(char: Char) -> Bool {
 }
 
 fn Draft.add_line(edit self, text: Str, line: Int) {
+  // There's no telling "Rinse # cold water" from "Press # to confirm".
+  if unicode.words(names.visible(text)).has("#") { fail Problem.lone_hash(line) }
   parts = split_at_arrows(text)
 
   // A leading arrow carries on from the line above.

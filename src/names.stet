@@ -5,10 +5,9 @@ import ./precedence { Item }
 pub type Match = one(Item) | several | nothing
 
 // Names with the same key are the same item.
-pub fn key(name: Str) -> Text {
-  visible = unicode.split_where(name, is_invisible).join("")
-  unicode.name_key(unicode.words(visible).join(" "))
-}
+pub fn key(name: Str) -> Text { unicode.name_key(unicode.words(visible(name)).join(" ")) }
+
+pub fn visible(text: Str) -> Text { unicode.split_where(text, is_invisible).join("") }
 
 // Such as a zero-width space, which comes along with pasted text. The exception is the tags that
 // tell the flags of England, Scotland and Wales apart.
