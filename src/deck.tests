@@ -83,6 +83,16 @@ test "a name can have a # that doesn't stand alone" {
     == ["C#", "Gate #2", `Press "#" to confirm`]
 }
 
+test "a line that starts with # and a digit is rejected" {
+  expect complaint("Soak -> Wash\n#1 Wash -> #2 Rinse")
+    == "line 2: a line of items can't start with # and a digit, and a comment needs a space there"
+}
+
+test "other lines that start with # are comments" {
+  comment = each("# 1 Wash -> Rinse", "#Wash -> Rinse")
+  expect parse("Soak -> Wash\n{comment}", "").names == ["Soak", "Wash"]
+}
+
 test "a circle is drawn with the lines that make it" {
   expected = """
     its requirements form a circle, so no order can meet them
