@@ -292,6 +292,25 @@ test "a # that stands alone anywhere among a line's items is reported, and no ot
   }
 }
 
+test "a line that starts with # is reported if a digit comes next, and else changes nothing" (
+  seed: u64,
+) {
+  var writer = written(seed)
+  at = writer.rng.below(writer.lines.size + 1)
+  writer.lines.insert(at, "")
+  original = writer.text()
+  start = writer.pick(["#", " \t#", "\u{200b}#\u{200b}"])
+  for next in "0123456789/: \t#-a²٣".chars {
+    writer.lines[at] = "{start}{next} C -> #2 Rinse"
+    if next is '0'..='9' {
+      expect complaint(writer.text()).starts_with("line {at + 1}: a line of items can't start")
+    } else {
+      expect complaint(writer.text()) == complaint(original)
+      expect writer.has_circle() or stated(writer.text()) == stated(original)
+    }
+  }
+}
+
 test "characters that can't be seen don't change what a file says" (seed: u64) {
   invisible: List<Text> = [
     "\u{ad}",
