@@ -1,7 +1,7 @@
 # Notes
 
 ## Open questions
-- Should a likely slip in a file be rejected? Today a line that starts with `#1` or a second `Title:` is taken for a comment or the title, along with its requirements. Rejecting these would also rule out such comments and titles.
+- Should a likely slip in a file be rejected? Today a second `Title:` is taken for the title, along with its requirements.
 
 ## Rules that must always hold
 1. Any order that meets my requirements is accepted, and no other order is.

@@ -18,6 +18,7 @@ pub type Problem =
   | missing_item(line: Int)
   | control_char(line: Int, char: Char)
   | lone_hash(line: Int)
+  | leading_hash_digit(line: Int)
   | circle(List<Link>)
 
 pub fn Problem.explain(self) -> Text {
@@ -28,6 +29,7 @@ pub fn Problem.explain(self) -> Text {
       "line {line}: it has a control character, U+{Int(char).hex(4).upper_ascii()}"
     :lone_hash(line) =>
       "line {line}: a comment needs a line of its own, and a name can have \"#\" in quotes"
+    :leading_hash_digit(line) => "line {line}: a line of items can't start with # and a digit, and a comment needs a space there"
     :circle(links) => "its requirements form a circle, so no order can meet them\n\n{draw(links)}"
   }
 }
@@ -59,6 +61,10 @@ pub fn parse(text: Str, default_title: Str) -> Deck {
       unicode.split_prefix_where(untrimmed, char => char.is_space() or names.is_invisible(char))
     if unicode.trim(line).chars.first_where(is_control) is some(char) {
       fail Problem.control_char(index + 1, char)
+    }
+
+    if names.visible(line).bytes is ['#', '0'..='9', ..] {
+      fail Problem.leading_hash_digit(index + 1)
     }
 
     if line.is_empty() or line.starts_with("#") { continue }
