@@ -65,6 +65,16 @@ test "the title is optional" {
   expect parse(each("a", "title:\na", "title:\u{a0}\na"), "tea.txt").title == "tea.txt"
 }
 
+test "a second title is rejected, with the line of the first" {
+  expect complaint("title: Paper\nAbstract -> Body\nTitle: write it -> Abstract")
+    == "line 3: there's already a title, on line 1"
+}
+
+test "a title can hold arrows and #" {
+  deck = parse("title: Sun -> outward # 1\nMercury -> Venus", "")
+  expect deck.title == "Sun -> outward # 1" and deck.names == ["Mercury", "Venus"]
+}
+
 test "a missing item is reported with its line" {
   expect parse("# note\n" + each("a ->", "-> a", "a -> -> b", "a | -> b"), "") fails :missing_item(
     2
