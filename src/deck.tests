@@ -144,15 +144,8 @@ const spellings: List<List<Text>> = [
   [">9–5 — >", ">9–5  —  >"],
 ]
 
-const skipped_lines: List<Text> = [
-  "",
-  " \t",
-  "# C -> C# # 1",
-  "  #C",
-  "#",
-  "title: C -> Café # 1",
-  "TITLE:",
-]
+const skipped_lines: List<Text> = ["", " \t", "# C -> C# # 1", "  #C", "#", "# title: C"]
+const title_lines: List<Text> = ["title: C -> Café # 1", "TITLE:", "  Title:#1 —> C"]
 
 // `first` and `second` are rows of `spellings`.
 data Statement { first: Item, second: Item, line: Int }
@@ -180,7 +173,11 @@ fn Writer.write_arrow(edit self) {
 }
 
 fn Writer.start_line(edit self) {
-  while @rng.chance(0.3) { @lines.push(@pick(skipped_lines)) }
+  while @rng.chance(0.3) {
+    has_title = @lines.any(line => title_lines.has(line))
+    @lines.push(@pick(if has_title { skipped_lines } else { skipped_lines + title_lines }))
+  }
+
   @lines.push("")
 }
 
@@ -271,7 +268,9 @@ test "a file's items and requirements are those that it states, or its circle is
 }
 
 fn Writer.pick_line_of_items(edit self) -> Int {
-  listing = List.filled_by(@lines.size, at => at).filter(at => not skipped_lines.has(@lines[at]))
+  listing = List
+    .filled_by(@lines.size, at => at)
+    .filter(at => not (skipped_lines + title_lines).has(@lines[at]))
   listing[@rng.below(listing.size)]
 }
 
@@ -319,6 +318,19 @@ test "a line that starts with # is reported if a digit comes next, and else chan
       expect writer.has_circle() or stated(writer.text()) == stated(original)
     }
   }
+}
+
+test "of any titles on any lines, the second is reported along with the first" (seed: u64) {
+  var writer = written(seed)
+  for _ in 0..2 {
+    writer.lines.insert(writer.rng.below(writer.lines.size + 1), writer.pick(title_lines))
+  }
+
+  titles = List
+    .filled_by(writer.lines.size, at => at + 1)
+    .filter(line => title_lines.has(writer.lines[line - 1]))
+  expect complaint(writer.text())
+    == "line {titles[1]}: there's already a title, on line {titles[0]}"
 }
 
 test "characters that can't be seen don't change what a file says" (seed: u64) {
