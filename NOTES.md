@@ -1,7 +1,7 @@
 # Notes
 
 ## Open questions
-- Should a likely slip in a file be rejected? Today a second `Title:` is taken for the title, along with its requirements.
+None.
 
 ## Rules that must always hold
 1. Any order that meets my requirements is accepted, and no other order is.
@@ -29,4 +29,5 @@
 - Of several circles, the one shown is the shortest through the first requirement that closes any.
 - An arrow can mix its dashes, and its hyphens can be typeset or no-break ones. Invisible characters in it are ignored. `→` takes no dashes, so `A-→B` has the item A-.
 - Next to a `#`, any kind of space counts as one, such as a no-break space, and invisible characters are ignored.
+- A `title:` line with no text still counts as the file's one title line.
 - A file is rejected if it has no items, or a control character other than a tab within a line. Lines end in LF or CR LF. If any file is rejected, the program doesn't start.

@@ -35,6 +35,7 @@ A question wants a neighbor that the list requires to be on that side. An item t
 A likely slip is rejected: the program names the file and its first bad line, and exits with 1. The text of a title or a comment may hold arrows and `#` freely.
 - A comment needs a line of its own. A line of items can't have a `#` with a space or tab before it, and a space, a tab or the line's end after it. A name can have one in quotes, as in `Press "#" to confirm`, and `C#` and `Gate #2` are fine.
 - A line can't start with `#` directly followed by a digit, 0 to 9, so a comment needs a space there, as in `# 1`. Every other line that starts with `#` is a comment.
+- Only one line can start with `title:`, in any case. A second is reported along with the first one's line.
 
 If the requirements form a circle, the program shows it and exits with 1:
 

@@ -19,6 +19,7 @@ pub type Problem =
   | control_char(line: Int, char: Char)
   | lone_hash(line: Int)
   | leading_hash_digit(line: Int)
+  | second_title(line: Int, first_line: Int)
   | circle(List<Link>)
 
 pub fn Problem.explain(self) -> Text {
@@ -30,6 +31,7 @@ pub fn Problem.explain(self) -> Text {
     :lone_hash(line) =>
       "line {line}: a comment needs a line of its own, and a name can have \"#\" in quotes"
     :leading_hash_digit(line) => "line {line}: a line of items can't start with # and a digit, and a comment needs a space there"
+    :second_title(line, first_line) => "line {line}: there's already a title, on line {first_line}"
     :circle(links) => "its requirements form a circle, so no order can meet them\n\n{draw(links)}"
   }
 }
@@ -55,23 +57,24 @@ type Draft {
   claim every key, item in @items_by_key { item < @names.size and names.key(@names[item]) == key }
 
 pub fn parse(text: Str, default_title: Str) -> Deck {
-  var draft = Draft {}, title = default_title
+  var draft = Draft {}, title = default_title, title_line: Int? = none
   for index, untrimmed in text.lines() {
+    number = index + 1
     (_, line) =
       unicode.split_prefix_where(untrimmed, char => char.is_space() or names.is_invisible(char))
     if unicode.trim(line).chars.first_where(is_control) is some(char) {
-      fail Problem.control_char(index + 1, char)
+      fail Problem.control_char(number, char)
     }
 
-    if names.visible(line).bytes is ['#', '0'..='9', ..] {
-      fail Problem.leading_hash_digit(index + 1)
-    }
+    if names.visible(line).bytes is ['#', '0'..='9', ..] { fail Problem.leading_hash_digit(number) }
 
     if line.is_empty() or line.starts_with("#") { continue }
     if line.cut(':') is (word, some(rest)) and word.equals_no_case_ascii("title") {
+      if title_line is some(first_line) { fail Problem.second_title(number, first_line) }
+      title_line = number
       if not names.key(rest).is_empty() { title = unicode.trim(rest) }
     } else {
-      draft.add_line(line, index + 1)
+      draft.add_line(line, number)
     }
   }
 
