@@ -78,7 +78,7 @@ The proofs begin once a file has been read into items and requirements, and end 
 
 ## What's only tested
 
-- **Reading a file.** Drawn lists are written in the ways that the format allows, and have to read back with the same items and requirements, or with a circle that has the file's own names and line numbers. Invisible characters have to make no difference, and control characters have to be reported.
+- **Reading a file.** Drawn lists are written in the ways that the format allows, and have to read back with the same items and requirements, or with a circle that has the file's own names and line numbers. The way that arrows are drawn and invisible characters have to make no difference. Control characters have to be reported, and so does each likely slip, wherever it's put.
 - **Partial names and slips,** against a plain model, on names that are nearly the same. Signs and punctuation mustn't lead a word to the wrong item.
 - **Which circle is shown, and who is blamed in a tie,** against plain models.
 - **The screens.** Drawn games of five items are played by their keys. The counts, marks, notes and questions are read off the screen, and judged by trying every order. The prompt has to stay in sight on screens as small as 40 by 8, and a long list has to scroll to a row that's out of line.

@@ -86,3 +86,20 @@ test "a control character is reported, and doesn't join lines or reach the termi
   expect main() == 1
   expect Stderr.bytes == "say-them: list.txt: line 1: it has a control character, U+{code}\n"
 }
+
+test "of several slips, the first is reported, with the file and its line" {
+  run_as_written()
+  slips: List<(Text, Text)> = [
+    ("Wash # cold", `a comment needs a line of its own, and a name can have "#" in quotes`),
+    (
+      "#1 Wash",
+      "a line of items can't start with # and a digit, and a comment needs a space there",
+    ),
+    ("Title: Wash", "there's already a title, on line 1"),
+    ("Wash —>", "each -> and | needs an item on both sides"),
+  ]
+  (first, complaint) = slips[each(0..slips.size)]
+  give_file("title: Laundry\n{first}\n{slips.map(slip => slip.0).join("\n")}")
+  expect main() == 1 and Stdout.out.is_empty()
+  expect Stderr.bytes == "say-them: list.txt: line 2: {complaint}\n"
+}
