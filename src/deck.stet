@@ -30,7 +30,8 @@ pub fn Problem.explain(self) -> Text {
       "line {line}: it has a control character, U+{Int(char).hex(4).upper_ascii()}"
     :lone_hash(line) =>
       "line {line}: a comment needs a line of its own, and a name can have \"#\" in quotes"
-    :leading_hash_digit(line) => "line {line}: a line of items can't start with # and a digit, and a comment needs a space there"
+    :leading_hash_digit(line) => "line {line}: a line of items can't start with # and a digit, "
+      + "and a comment needs a space there"
     :second_title(line, first_line) => "line {line}: there's already a title, on line {first_line}"
     :circle(links) => "its requirements form a circle, so no order can meet them\n\n{draw(links)}"
   }
@@ -66,10 +67,11 @@ pub fn parse(text: Str, default_title: Str) -> Deck {
       fail Problem.control_char(number, char)
     }
 
-    if names.visible(line).bytes is ['#', '0'..='9', ..] { fail Problem.leading_hash_digit(number) }
-
-    if line.is_empty() or line.starts_with("#") { continue }
-    if line.cut(':') is (word, some(rest)) and word.equals_no_case_ascii("title") {
+    if line.is_empty() { continue }
+    if line.strip_prefix("#") is some(comment) {
+      (_, shown) = unicode.split_prefix_where(comment, names.is_invisible)
+      if shown.bytes is ['0'..='9', ..] { fail Problem.leading_hash_digit(number) }
+    } else if line.cut(':') is (word, some(rest)) and word.equals_no_case_ascii("title") {
       if title_line is some(first_line) { fail Problem.second_title(number, first_line) }
       title_line = number
       if not names.key(rest).is_empty() { title = unicode.trim(rest) }
@@ -142,8 +144,7 @@ fn strip_dashes(text: Str) -> Str? {
   if dashes.is_empty() { none } else { text.strip_suffix(dashes) }
 }
 
-// U+2010 and U+2011 are the typeset hyphen and the no-break one, which look just like the plain
-// one.
+// U+2010 and U+2011 are the typeset and no-break hyphens, which look just like the plain one.
 fn is_dash(char: Char) -> Bool { char is '-' | '\u{2010}' | '\u{2011}' | '–' | '—' }
 
 // Adds the item if it's new.
