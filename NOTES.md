@@ -11,6 +11,7 @@ None.
 5. The follow-up questions are about the items that I got wrong, and an answer that some valid order bears out is never marked wrong. Such an answer is marked right only if the requirements also put it on that side of each item that the question names. No other answer is marked right.
 6. A name that I type in full is never taken for another item.
 7. Every question has a right answer, and Tab shows one, so I can always finish a drill.
+8. However I draw my arrows, in the ways allowed, I get the same items and requirements.
 
 ## Other rules
 - An entry that's unknown, fits several items or was already said is refused, and isn't a mistake. Nor is an answer that's unknown or fits several items.
