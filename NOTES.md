@@ -6,12 +6,16 @@ None.
 ## Rules that must always hold
 1. Any order that meets my requirements is accepted, and no other order is.
 2. I'm never blamed for more entries than have to move. One item far too early is one mistake.
-3. The corrected order has every item once, meets every requirement, and moves only the entries that were blamed.
+3. The corrected order has every item that was asked for once, meets every requirement, and moves only the entries that were blamed.
 4. A list is rejected for a circle exactly when no order could satisfy it, and the circle that I'm shown is made of my own requirements.
 5. The follow-up questions are about the items that I got wrong, and an answer that some valid order bears out is never marked wrong. Such an answer is marked right only if the requirements also put it on that side of each item that the question names. No other answer is marked right.
 6. A name that I type in full is never taken for another item.
 7. Every question has a right answer, and Tab shows one, so I can always finish a drill.
 8. However I draw my arrows, in the ways allowed, I get the same items and requirements.
+9. A short round accepts exactly those orders that would make the whole list valid if put in the stretch's place, and never blames more entries than have to move.
+10. An item is weak exactly when I got it wrong in one of the last two counted attempts that asked for it.
+11. However the program is stopped, no grade that I've seen is lost without a warning.
+12. My list files are never written, and saved progress that couldn't be read is never overwritten.
 
 ## Other rules
 - An entry that's unknown, fits several items or was already said is refused, and isn't a mistake. Nor is an answer that's unknown or fits several items.
@@ -32,3 +36,13 @@ None.
 - Next to a `#`, any kind of space counts as one, such as a no-break space, and invisible characters are ignored.
 - A `title:` line with no text still counts as the file's one title line.
 - A file is rejected if it has no items, or a control character other than a tab within a line. Lines end in LF or CR LF. If any file is rejected, the program doesn't start.
+- An attempt with no entries isn't counted, so it doesn't save anything or forget a removed item either.
+- The study screen doesn't offer `w`, since its Enter isn't another try.
+- A short round of a whole list says both that it starts the list and that it ends it. A round's rows are numbered from 1.
+- A file is known by its absolute path, with symbolic links followed. So one that's moved or renamed is another list, as is a hard link. A list with no such path, such as a pipe, isn't saved, and gets the warning.
+- An XDG_STATE_HOME or HOME that's empty or relative counts as not set. With neither, progress isn't saved.
+- Each list is saved by itself, so damage to one doesn't stop the others. If only some aren't being saved, the menu names them.
+- Nothing is written before a grade, so a place that can be read but not written brings the warning at the first grade.
+- Each counted grade tries to save again. If that works, the run's unsaved grades of that list are saved too, each once and by the time that it was given, and the warning goes.
+- A grade waits up to 5 seconds for another run that's saving the same list, and then appears with the warning.
+- A run forgets only the removed items that had progress when it started. So one that was opened before an edit doesn't lose the progress of an item that the edit added.
