@@ -1,5 +1,6 @@
 // Where the user is in a session, and what they can do from there. It knows nothing of the
 // terminal.
+import ./course { Course }
 import ./deck { Deck }
 import ./drill { Drill, Question, cards, is_answered, is_refused }
 import ./grade { Grade, are_items, is_grade_for }
@@ -17,15 +18,15 @@ pub type Screen =
 // Why what was typed wasn't taken. None of these counts as a mistake.
 pub type Refusal = unknown | ambiguous | repeated(Item) | not_required(Question)
 
-// The decks are frozen because the event loop copies the whole App at each key.
+// The courses are frozen because the event loop copies the whole App at each key.
 pub type App {
-  pub readonly decks: List<Frozen<Deck>>,
+  pub readonly courses: List<Frozen<Course>>,
   pub readonly selected: Size = 0,
   pub readonly screen: Screen = :menu,
   pub typed: Text = "",
   pub readonly refusal: Refusal? = none,
-} where selected < decks.size
-  claim belongs_to(@screen, @decks[@selected].precedence)
+} where selected < courses.size
+  claim belongs_to(@screen, @courses[@selected].deck.precedence)
 
 // No entry is repeated, and neither entries nor a grade are carried over from another list.
 spec fn belongs_to(screen: Screen, precedence: Precedence) -> Bool {
@@ -36,16 +37,18 @@ spec fn belongs_to(screen: Screen, precedence: Precedence) -> Bool {
   }
 }
 
-pub fn App.new(decks: [Deck]) -> App {
-  require not decks.is_empty()
+pub fn App.new(courses: [Course]) -> App {
+  require not courses.is_empty()
 
-  App { decks: decks.map(deck => Frozen.of(deck)) }
+  App { courses: courses.map(course => Frozen.of(course)) }
 }
 
-pub fn App.deck(self) -> Frozen<Deck> { @decks[@selected] }
+pub fn App.deck(self) -> Frozen<Deck> { @courses[@selected].deck }
+
+pub fn App.course(self) -> Frozen<Course> { @courses[@selected] }
 
 pub fn App.select(edit self, position: Size) {
-  require position < @decks.size, @screen is :menu
+  require position < @courses.size, @screen is :menu
 
   @selected = position
 }
@@ -114,7 +117,10 @@ pub fn App.stop_early(edit self) {
 }
 
 fn App.check_entries(edit self) {
-  if @screen is :recite(entries) { @review(Grade(@deck().precedence, entries)) }
+  :recite(entries) = @screen else return
+  grade = Grade(@deck().precedence, entries)
+  @courses[@selected].edit_value(course => course.count(grade))
+  @review(grade)
 }
 
 // Plays the grade's animation again from its start.

@@ -7,6 +7,7 @@ import screen_io { ScreenIo }
 import terminal
 import extra/term_ui as ui
 import ./app { App }
+import ./course { Course }
 import ./deck { Deck }
 import ./samples
 import ./view
@@ -50,7 +51,8 @@ fn main() -> u8 {
     return 1
   }
 
-  var app = App(if decks.is_empty() { samples.decks() } else { decks })
+  offered = if decks.is_empty() { samples.decks() } else { decks }
+  var app = App(offered.map(each => Course(each)))
   ending = run_on_screen(edit app) catch e {
     return io.report(1, "say-them: can't use the terminal: {e}")
   }

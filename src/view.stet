@@ -2,6 +2,7 @@
 import extra/term_ui as ui
 import extra/tui { Run, Style }
 import ./app { App }
+import ./course { Course }
 import ./deck { Deck }
 import ./drill { Drill, Question, Verdict }
 import ./grade { Fault, Grade }
@@ -38,13 +39,11 @@ pub fn show(edit app: App) {
 
 fn show_menu(edit app: App) {
   ui.label("Which list would you like to practice?", style: heading)
-  selected = ui.list("decks", app.decks.size, app.selected, at => {
-    deck = app.decks[at]
-    items = deck.names.size.with_noun("item", "items")
-    requirements = deck.precedence.stated.size.with_noun("requirement", "requirements")
+  selected = ui.list("decks", app.courses.size, app.selected, at => {
+    course = app.courses[at]
     ui.row(gap: 2, padding: (1, 0), () => {
-      ui.label(deck.title, width: :fill)
-      ui.label("{items}, {requirements}", style: muted)
+      ui.label(course.deck.title, width: :fill)
+      ui.label(counts(course.value), style: muted)
     })
   })
 
@@ -52,6 +51,12 @@ fn show_menu(edit app: App) {
   if ui.is_pressed(:enter, help: "say them") { app.recite() }
   if ui.is_pressed(:char('s'), help: "study") { app.study() }
   if ui.is_pressed(:char('q'), help: "quit") { ui.quit() }
+}
+
+fn counts(course: Course) -> Text {
+  items = course.deck.names.size.with_noun("item", "items")
+  if not course.weak.is_empty() { return "{items}, {course.weak.size.with_commas()} weak" }
+  "{items}, {course.deck.precedence.stated.size.with_noun("requirement", "requirements")}"
 }
 
 fn show_study(edit app: App, order: [Item]) {
@@ -70,7 +75,8 @@ fn show_study(edit app: App, order: [Item]) {
   )
   ui.scroll_list("order", order.size, at => {
     note = if is_only_order { "" } else { requirements_note(deck.value, order[at]) }
-    numbered(at, order.size, deck.names[order[at]], note)
+    mark = if app.course().weak.has(order[at]) { "  (weak)" } else { "" }
+    numbered(at, order.size, deck.names[order[at]] + mark, note)
   })
 
   if ui.is_pressed(:enter, help: "say them") { app.recite() }

@@ -2,6 +2,7 @@
 import random
 import ./models { Puzzle, always_precedes, fewest_moves, is_before, small_size, valid_orders }
 import ./samples
+import ./year { marked_weak, months, two_slips, typing, year_without }
 
 const up = "\x1b[A"
 const down = "\x1b[B"
@@ -14,8 +15,10 @@ const neptune_first = "\rneptune\rmercury\rvenus\rearth\rmars\rjupiter\rsaturn\r
 
 type Player { app: App, session: ui.Session }
 
+fn app_with(decks: [Deck]) -> App { App(decks.map(each => Course(each))) }
+
 fn Player.new(size: (Int, Int) = (100, 24)) -> Player {
-  Player { app: App(samples.decks()), session: ui.Session.new(size) }
+  Player { app: app_with(samples.decks()), session: ui.Session.new(size) }
 }
 
 // Returns the text on the screen after these keys.
@@ -158,7 +161,7 @@ test "an answer that fits several items isn't a miss" {
 
 test "names that are nearly the same are each taken as typed" {
   list = "Henry VII -> Henry VIII -> C -> C++ -> C# -> Café -> Cafe"
-  var player = Player { ..Player(), app: App([deck.parse(list, "")]) }
+  var player = Player { ..Player(), app: app_with([deck.parse(list, "")]) }
   player.press("\rhenry viii\rhenry vii\rc#\rc++\rcafe\rcafé\r")
   expect player.app.screen is :recite([1, 0, 4, 3, 6, 5])
 }
@@ -178,7 +181,7 @@ test "a question says so if its answer has to be all that's between two items" {
 }
 
 test "there are no questions about an item that can go anywhere" {
-  var player = Player { ..Player(), app: App([deck.parse("a -> b\nc", "")]) }
+  var player = Player { ..Player(), app: app_with([deck.parse("a -> b\nc", "")]) }
   expect player.press("\ra\rb\t{to_questions}").contains("nothing to ask")
 }
 
@@ -221,7 +224,7 @@ test "Tab shows a right answer after a refusal, and clears it" {
 }
 
 test "an item that can go anywhere answers no question" {
-  var player = Player { ..Player(), app: App([deck.parse("Wash -> Rinse -> Dry\nHum", "")]) }
+  var player = Player { ..Player(), app: app_with([deck.parse("Wash -> Rinse -> Dry\nHum", "")]) }
   player.press("\rhum\rwash\rdry\r\t{to_questions}")
   expect player.press("hum\r").contains("has to come before Rinse.")
   expect player.press("{erase}wash\rhum\r").contains("has to come after Rinse.")
@@ -261,7 +264,7 @@ test "the prompt can be seen below a question on a short screen" {
 }
 
 fn Player.with_chain(steps: [Text], size: (Int, Int)) -> Player {
-  Player { app: App([deck.parse(steps.join(" -> "), "")]), session: ui.Session.new(size) }
+  Player { app: app_with([deck.parse(steps.join(" -> "), "")]), session: ui.Session.new(size) }
 }
 
 // Whether all of `text` is in the panel, however it's wrapped.
@@ -335,6 +338,51 @@ test "while rows are out of line, one is in sight, whatever the timing of the ke
   }
 }
 
+fn Player.with_year(size: (Int, Int) = (100, 24)) -> Player { Player.with_chain(months, size) }
+
+// Returns the names that the study screen marks, and ends at the menu, whose count has to agree.
+fn Player.weak_names(edit self) -> List<Text> {
+  @press(escape)
+  marked = marked_weak(@press("s"))
+  count = if marked.is_empty() { " requirement" } else { " items, {marked.size} weak" }
+  expect panel_lines(@press(escape))[1 + @app.selected].contains(count)
+  marked
+}
+
+test "what's misplaced or left out is weak, until it has been in order twice running" {
+  var player = Player.with_year()
+  expect player.press(two_slips).contains("10 in order, 1 misplaced, 1 left out")
+  expect player.weak_names() == ["March", "September"]
+  player.press("\r{typing(months)}")
+  expect player.weak_names() == ["March", "September"]
+  player.press(year_without("March"))
+  expect player.weak_names() == ["March"]
+  player.press("\r{typing(months)}")
+  expect player.weak_names() == ["March"]
+  player.press("\r{typing(months)}")
+  expect player.weak_names().is_empty()
+}
+
+test "replays, answers, and attempts that are abandoned or empty don't count" {
+  var player = Player.with_year()
+  player.press(year_without("March") + escape)
+  player.press(year_without("December"))
+  expect player.press("rr{to_questions}june\r").contains("Not June.")
+  player.press(escape)
+  player.press("\r{typing(months[..3])}{escape}")
+  expect player.press("\r\t").contains("0 in order, 12 left out")
+  expect player.weak_names() == ["March", "December"]
+  player.press("\r{typing(months)}")
+  expect player.weak_names() == ["December"]
+}
+
+test "each list has its own weak items, which keep their requirements on the study screen" {
+  var player = Player()
+  screen = player.press(shop_without_sweeping + escape)
+  expect screen.contains("7 items, 1 weak") and screen.contains("7 items, 6 requirements")
+  expect player.press("s").contains("Sweep the floor  (weak)  (after Switch on the lights)")
+}
+
 // The rest of these tests play drawn lists by their keys, read the screen as a user would, and
 // judge what it says by trying every order.
 
@@ -348,7 +396,7 @@ fn tree_named(name: Str) -> Item {
 fn Player.with_list(puzzle: Puzzle) -> Player {
   lines = puzzle.precedence.stated.map(each => "{trees[each.first]} -> {trees[each.second]}")
   decks = [samples.decks()[0], deck.parse((trees + lines).join("\n"), "Trees")]
-  var player = Player { ..Player(), app: App(decks) }
+  var player = Player { ..Player(), app: app_with(decks) }
   player.press(down)
   player
 }
