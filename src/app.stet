@@ -7,6 +7,7 @@ import ./grade { Grade, are_items, is_grade_for }
 import ./lineup { Lineup }
 import ./names
 import ./precedence { Item, Precedence }
+import ./round { Round }
 
 pub type Screen =
   | menu
@@ -55,7 +56,9 @@ pub fn App.select(edit self, position: Size) {
 
 pub fn App.show_menu(edit self) { @go_to(:menu) }
 
-pub fn App.study(edit self) { @go_to(:study(Grade(@deck().precedence, []).corrected)) }
+pub fn App.study(edit self) {
+  @go_to(:study(Grade(@deck().precedence, Round.whole(@deck().precedence), []).corrected))
+}
 
 pub fn App.recite(edit self) { @go_to(:recite([])) }
 
@@ -118,7 +121,7 @@ pub fn App.stop_early(edit self) {
 
 fn App.check_entries(edit self) {
   :recite(entries) = @screen else return
-  grade = Grade(@deck().precedence, entries)
+  grade = Grade(@deck().precedence, Round.whole(@deck().precedence), entries)
   @courses[@selected].edit_value(course => course.count(grade))
   @review(grade)
 }
@@ -145,10 +148,13 @@ pub fn App.animate(edit self, step: fn(edit Lineup)) {
 pub fn App.start_drill(edit self) {
   // The questions are those for the grade that was just shown.
   claim if old @screen is :review(grade, _) {
-    @screen is :drill(questions) and questions.waiting == cards(@deck().precedence, grade)
+    @screen is :drill(questions)
+      and questions.waiting == cards(@deck().precedence, grade.whole_order(), grade.troublesome())
   }
 
-  if @screen is :review(grade, _) { @go_to(:drill(Drill(cards(@deck().precedence, grade)))) }
+  if @screen is :review(grade, _) {
+    @go_to(:drill(Drill(cards(@deck().precedence, grade.whole_order(), grade.troublesome()))))
+  }
 }
 
 pub fn App.submit_answer(edit self) {

@@ -1,5 +1,4 @@
 import random
-import ./grade { Grade }
 import ./models {
   Puzzle, Shape, SmallItem, branching, chain, closure, fewest_moves, requirements_of, valid_orders,
 }
@@ -130,7 +129,7 @@ test "the search passes its check on long lists with branches" (seed: u64) {
   for shape in Shape.all {
     size = rng.between(13, 120)
     precedence = Precedence.new(size, branching(edit rng, shape, size))
-    var entries = copy Grade(precedence, []).corrected
+    var entries = copy models.grade_whole(precedence, []).corrected
     expect blamed(precedence, entries.reversed()).size < size
     for moves in 1..=3 {
       move_one(edit rng, edit entries)

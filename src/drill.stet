@@ -1,5 +1,5 @@
 // The follow-up questions about the items that went wrong.
-import ./grade { Grade, is_valid_order, valid_order_has_no_clash }
+import ./grade { is_valid_order, valid_order_has_no_clash }
 import ./precedence { Item, Placing, Precedence, satisfies, some_placing }
 
 // What comes just before an item, just after it, or directly between two?
@@ -151,11 +151,9 @@ fn can_be_adjacent(
 }
 
 // The card names an item that was misplaced or left out, and the answer that it shows is right.
-spec fn is_fair(card: Card, precedence: Precedence, grade: Grade) -> Bool {
+spec fn is_fair(card: Card, precedence: Precedence, troublesome: [Item]) -> Bool {
   card.question.mark(precedence, card.answer) is :right
-    and any item in run_of(card.question, card.answer) {
-      grade.corrected.has(item) and not grade.kept.has(item)
-    }
+    and any item in run_of(card.question, card.answer) { troublesome.has(item) }
 }
 
 spec fn asks(cards: [Card], question: Question) -> Bool {
@@ -163,50 +161,56 @@ spec fn asks(cards: [Card], question: Question) -> Bool {
 }
 
 // If the item at `at` went wrong, and has to be between its two neighbors, that's asked.
-spec fn asks_between(cards: [Card], precedence: Precedence, grade: Grade, at: Int) -> Bool {
-  order = grade.corrected
+spec fn asks_between(
+  cards: [Card],
+  precedence: Precedence,
+  order: [Item],
+  troublesome: [Item],
+  at: Int,
+) -> Bool {
   if not 0 < at < order.size - 1 { return true }
-  grade.kept.has(order[at])
+  not troublesome.has(order[at])
     or not precedence.must_precede(order[at - 1], order[at])
     or not precedence.must_precede(order[at], order[at + 1])
     or asks(cards, :between(order[at - 1], order[at + 1]))
 }
 
 // Asks for each troublesome item's nearest required neighbors, and then for the item itself. The
-// cards go by kind, so that those about one item are spread out.
-pub fn cards(precedence: Precedence, grade: Grade) -> List<Card> {
-  proved require is_valid_order(precedence, grade.corrected)
-  claim every card in result { is_fair(card, precedence, grade) }
+// cards go by kind, so that those about one item are spread out. `order` is the whole list,
+// corrected.
+pub fn cards(precedence: Precedence, order: [Item], troublesome: [Item]) -> List<Card> {
+  proved require is_valid_order(precedence, order)
+  claim every card in result { is_fair(card, precedence, troublesome) }
 
   // No mistake is passed over, on either side that has a requirement.
   claim every stated in precedence.stated {
-    (grade.kept.has(stated.first) or asks(result, :after(stated.first)))
-      and (grade.kept.has(stated.second) or asks(result, :before(stated.second)))
+    (not troublesome.has(stated.first) or asks(result, :after(stated.first)))
+      and (not troublesome.has(stated.second) or asks(result, :before(stated.second)))
   }
 
-  claim every at in 0..grade.corrected.size { asks_between(result, precedence, grade, at) }
+  claim every at in 0..order.size { asks_between(result, precedence, order, troublesome, at) }
 
-  proof valid_order_has_no_clash(precedence, grade.corrected)
+  proof valid_order_has_no_clash(precedence, order)
   var earlier = List<Card>(), later = List<Card>(), own = List<Card>()
-  for at, item in grade.corrected {
-    invariant every card in earlier { is_fair(card, precedence, grade) }
-    invariant every card in later { is_fair(card, precedence, grade) }
-    invariant every card in own { is_fair(card, precedence, grade) }
-    invariant every done in 0..at { asks_between(own, precedence, grade, done) }
+  for at, item in order {
+    invariant every card in earlier { is_fair(card, precedence, troublesome) }
+    invariant every card in later { is_fair(card, precedence, troublesome) }
+    invariant every card in own { is_fair(card, precedence, troublesome) }
+    invariant every done in 0..at { asks_between(own, precedence, order, troublesome, done) }
     invariant every stated in precedence.stated {
-      if grade.corrected[..at].has(stated.first) {
-        grade.kept.has(stated.first) or asks(later, :after(stated.first))
+      if order[..at].has(stated.first) {
+        not troublesome.has(stated.first) or asks(later, :after(stated.first))
       }
     }
 
     invariant every stated in precedence.stated {
-      if grade.corrected[..at].has(stated.second) {
-        grade.kept.has(stated.second) or asks(earlier, :before(stated.second))
+      if order[..at].has(stated.second) {
+        not troublesome.has(stated.second) or asks(earlier, :before(stated.second))
       }
     }
 
-    if grade.kept.has(item) { continue }
-    (before, after) = required_neighbors(precedence, grade.corrected, at)
+    if not troublesome.has(item) { continue }
+    (before, after) = required_neighbors(precedence, order, at)
     if before is some(answer) { earlier.push(Card { question: :before(item), answer }) }
     if after is some(answer) { later.push(Card { question: :after(item), answer }) }
     if ask_for(precedence, item, before, after) is some(question) {

@@ -1,9 +1,16 @@
-import ./models { Puzzle, SmallItem, always_precedes, chain, requirements_of, valid_orders }
+import ./grade { Grade }
+import ./models {
+  Puzzle, SmallItem, always_precedes, chain, grade_whole, requirements_of, valid_orders,
+}
 
 const diamond = requirements_of([(0, 1), (0, 2), (1, 3), (2, 3)])
 
+fn cards_for(precedence: Precedence, grade: Grade) -> List<Card> {
+  cards(precedence, grade.whole_order(), grade.troublesome())
+}
+
 fn questions(precedence: Precedence, entries: [Item]) -> List<Question> {
-  cards(precedence, Grade(precedence, entries)).map(card => card.question)
+  cards_for(precedence, grade_whole(precedence, entries)).map(card => card.question)
 }
 
 // The items that stand side by side if `answer` is right.
@@ -37,7 +44,7 @@ test "something that isn't on the list is never the answer" {
 
 test "a missed card comes back after the others" {
   precedence = Precedence.new(3, chain(3))
-  var drill = Drill(cards(precedence, Grade(precedence, [2, 0, 1])))
+  var drill = Drill(cards_for(precedence, grade_whole(precedence, [2, 0, 1])))
   drill.answer(precedence, if each(true, false) { 0 } else { none })
   expect drill.waiting.map(card => card.question) == [:after(1), :before(2)]
   drill.answer(precedence, 2)
@@ -68,8 +75,8 @@ test "an answer is wrong if no order has it there, and else right if all have it
 
 test "the cards can be answered, and cover the troublesome items alone" (seed: u64) {
   Puzzle { precedence, entries } = Puzzle(seed)
-  grade = Grade(precedence, entries)
-  asked = cards(precedence, grade)
+  grade = each(grade_whole(precedence, entries), Puzzle(seed).grade_stretch(seed))
+  asked = cards_for(precedence, grade)
   expect Set.of(asked.map(card => card.question)).size == asked.size
   for card in asked {
     expect card.question.mark(precedence, card.answer) == :right

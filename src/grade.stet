@@ -1,17 +1,20 @@
 // Judges one attempt at a list: what went wrong with each item, and the nearest valid order.
 import ./blame { Selection, is_clash, is_selection, leaves_alone }
 import ./precedence { Item, Placing, Precedence, satisfies }
+import ./round { Round, is_round_of }
 
 // `early` and `late` name the farthest entry that stays and that the item has to pass.
 pub type Fault = early(Item) | late(Item) | forgotten
 
-// `kept` is the entries that don't have to move.
+// `kept` is the entries that don't have to move. `corrected` has just the items that the round
+// asked for.
 pub type Grade {
+  pub readonly round: Round,
   pub readonly entries: List<Item>,
   pub readonly kept: List<Item>,
   pub readonly corrected: List<Item>,
 }
-  claim are_items(@corrected, @corrected.size) and are_items(@entries, @corrected.size)
+  claim is_order_of(@corrected, @round.asked) and are_among(@entries, @round.asked)
   // The entries that aren't blamed are in the same order before and after.
   claim @entries.filter(item => @kept.has(item)) == @kept
   claim @corrected.filter(item => @kept.has(item)) == @kept
@@ -21,6 +24,18 @@ pub spec fn are_items(items: [Item], size: Int) -> Bool {
   every j in 0..items.size {
     items[j] < size and every i in 0..j { items[i] != items[j] }
   }
+}
+
+// Some of `asked`, with none repeated.
+pub spec fn are_among(items: [Item], asked: [Item]) -> Bool {
+  every j in 0..items.size {
+    asked.has(items[j]) and every i in 0..j { items[i] != items[j] }
+  }
+}
+
+// All of `asked`, once each.
+pub spec fn is_order_of(order: [Item], asked: [Item]) -> Bool {
+  order.size == asked.size and are_among(order, asked) and every item in asked { order.has(item) }
 }
 
 spec fn is_ahead(order: [Item], first: Item, second: Item) -> Bool {
@@ -46,20 +61,21 @@ pub spec fn is_valid_order(precedence: Precedence, order: [Item]) -> Bool {
 
 // What the rest of the program relies on, when it's given a grade and its list separately.
 pub spec fn is_grade_for(grade: Grade, precedence: Precedence) -> Bool {
-  is_valid_order(precedence, grade.corrected)
+  is_valid_order(precedence, grade.round.before + grade.corrected + grade.round.after)
     // Every item has a fault, apart from the entries that stay.
-    and every item in 0..precedence.size {
+    and every item in grade.corrected {
       (grade.fault(precedence, item) is none) == grade.kept.has(item)
     }
 }
 
-pub fn Grade.new(precedence: Precedence, entries: [Item]) -> Grade {
+pub fn Grade.new(precedence: Precedence, round: Round, entries: [Item]) -> Grade {
+  proved require is_round_of(round, precedence)
   require every j in 0..entries.size {
-    entries[j] < precedence.size and every i in 0..j { entries[i] != entries[j] }
+    round.asked.has(entries[j]) and every i in 0..j { entries[i] != entries[j] }
   }
 
-  claim result.entries == entries
-  claim result.is_perfect() == is_valid_order(precedence, entries)
+  claim result.round == round and result.entries == entries
+  claim result.is_perfect() == is_valid_order(precedence, round.before + entries + round.after)
   claim is_grade_for(result, precedence)
 
   // No valid order can be reached by moving fewer entries.
@@ -86,7 +102,7 @@ pub fn Grade.new(precedence: Precedence, entries: [Item]) -> Grade {
     prove leaves_alone(placing, entries, everything.positions)
   }
 
-  Grade { entries, kept, corrected: complete(precedence, entries, kept) }
+  Grade { round, entries, kept, corrected: complete(precedence, round.asked, entries, kept) }
 }
 
 pub fn Grade.misplaced_count(self) -> Int {
@@ -103,6 +119,9 @@ pub fn Grade.forgotten_count(self) -> Int {
 }
 
 pub fn Grade.is_perfect(self) -> Bool { @kept.size == @corrected.size }
+
+// The whole list, with the corrected stretch in its place.
+pub fn Grade.whole_order(self) -> List<Item> { @round.before + @corrected + @round.after }
 
 // The items that were misplaced or forgotten, in their corrected order.
 pub fn Grade.troublesome(self) -> List<Item> { @corrected.filter(item => not @kept.has(item)) }
@@ -138,26 +157,32 @@ fn find_fault(precedence: Precedence, entries: [Item], kept: [Item], item: Item)
   none
 }
 
-// Fits each of the other items in among those that are kept.
-fn complete(precedence: Precedence, entries: [Item], kept: [Item]) -> List<Item> {
-  proved require are_items(kept, precedence.size), has_no_clash(precedence, kept)
+// Fits the rest of `asked` in among those that are kept.
+fn complete(precedence: Precedence, asked: [Item], entries: [Item], kept: [Item]) -> List<Item> {
+  proved require are_items(asked, precedence.size),
+    are_among(kept, asked),
+    has_no_clash(precedence, kept)
   claim are_items(result, precedence.size) and has_no_clash(precedence, result)
-  claim result.size == precedence.size
+  claim is_order_of(result, asked)
   claim result.filter(item => kept.has(item)) == kept
 
   var order = copy kept
   for item in 0..precedence.size {
-    invariant every done in 0..item { order.has(done) }
+    invariant every done in 0..item {
+      if asked.has(done) { order.has(done) }
+    }
+
+    invariant every each in order { asked.has(each) }
     invariant every each in kept { order.has(each) }
     invariant order.filter(each => kept.has(each)) == kept
 
-    if order.has(item) { continue }
+    if order.has(item) or not asked.has(item) { continue }
     was_early = find_fault(precedence, entries, kept, item) is some(:early(_))
     fit_in(precedence, edit order, item, was_early)
   }
 
-  proof pigeonhole_in_range(order, item => item, 0, precedence.size)
-  proof pigeonhole(range_list(0, precedence.size), item => item, order.map(item => Int(item)))
+  proof pigeonhole(order, item => item, asked)
+  proof pigeonhole(asked, item => item, order)
   order
 }
 
@@ -230,12 +255,10 @@ proof fn selecting_is_filtering(
 }
 
 pub proof fn counting_the_rest(order: [Item], entries: [Item]) {
-  require are_items(order, order.size), are_items(entries, order.size)
+  require are_among(order, order), are_among(entries, order)
   claim order.count(item => not entries.has(item)) == order.size - entries.size
 
   said = order.filter(item => entries.has(item))
-  pigeonhole_in_range(order, item => item, 0, order.size)
-  prove every item in entries { order.has(item) }
   pigeonhole(entries, item => item, said)
   pigeonhole(said, item => item, entries)
 }

@@ -1,6 +1,6 @@
 // The animation of a grade. The troublesome items step out of line together, and then each in turn
 // walks to its place and steps back in.
-import ./grade { Fault, Grade, are_items, counting_the_rest, is_grade_for }
+import ./grade { Fault, Grade, are_among, counting_the_rest, is_grade_for, is_order_of }
 import ./precedence { Item, Precedence }
 
 // How far out of line an item steps, in columns.
@@ -76,7 +76,7 @@ pub fn Lineup.new(precedence: Precedence, grade: Grade) -> Lineup {
 }
 
 fn starting_order(grade: Grade) -> List<Item> {
-  claim result.size == grade.corrected.size and are_items(result, result.size)
+  claim is_order_of(result, grade.corrected)
   claim grade.entries.is_prefix_of(result)
   claim result.filter(item => grade.kept.has(item)) == grade.kept
 
@@ -207,7 +207,7 @@ proof fn kept_in_order(
   a: Int,
   b: Int,
 ) {
-  require are_items(corrected, corrected.size)
+  require are_among(corrected, corrected)
   require said.filter(item => kept.has(item)) == kept,
     corrected.filter(item => kept.has(item)) == kept
   require 0 <= i < j < said.size, kept.has(said[i]), kept.has(said[j])

@@ -1,9 +1,10 @@
-import ./models { Puzzle }
+import ./models { Puzzle, grade_whole }
 
 test "just the troublesome items step out, and they end in the corrected order" (seed: u64) {
-  Puzzle { precedence, entries } = Puzzle(seed)
-  grade = Grade(precedence, entries)
-  var lineup = Lineup(precedence, grade)
+  puzzle = Puzzle(seed)
+  grade = each(grade_whole(puzzle.precedence, puzzle.entries), puzzle.grade_stretch(seed))
+  entries = puzzle.entries.filter(item => grade.round.asked.has(item))
+  var lineup = Lineup(puzzle.precedence, grade)
   lineup.skip()
   expect lineup.rows.first_items(entries.size).map(row => row.item) == entries
   for row in lineup.rows {

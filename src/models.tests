@@ -1,6 +1,8 @@
 // Slow, plain answers for small lists, found by trying every order.
 import random
+import ./grade { Grade }
 import ./precedence { Item, Precedence, Requirement }
+import ./round { Round }
 
 pub const small_size = 5
 pub type SmallItem = Int where 0 <= it < small_size
@@ -12,6 +14,10 @@ pub fn requirements_of(pairs: [(Item, Item)]) -> List<Requirement> {
 // Requires the items to come in the order of their numbers.
 pub fn chain(size: Size) -> List<Requirement> {
   List.filled_by(size - 1, at => Requirement { first: at, second: at + 1 })
+}
+
+pub fn grade_whole(precedence: Precedence, entries: [Item]) -> Grade {
+  Grade(precedence, Round.whole(precedence), entries)
 }
 
 fn all_orders(size: Size) -> List<List<Item>> {
@@ -59,6 +65,17 @@ pub fn Puzzle.new(seed: u64) -> Puzzle {
   rng.shuffle(edit items)
   if rng.chance(0.4) { items.truncate(rng.below(small_size)) }
   Puzzle { precedence: Precedence.new(small_size, requirements), entries: items }
+}
+
+// The puzzle's entries, graded in a round that asks for any stretch of any valid order.
+pub fn Puzzle.grade_stretch(self, seed: u64) -> Grade {
+  var rng = random.new(~seed)
+  order = rng.choice(valid_orders(@precedence.stated)) else panic("a puzzle has no circle")
+  size = 1 + rng.below(small_size)
+  start = rng.below(small_size - size + 1)
+  asked = order[start..start + size]
+  round = Round { before: order[..start], asked, after: order[start + size..], is_short: true }
+  Grade(@precedence, round, @entries.filter(item => asked.has(item)))
 }
 
 // The fewest entries that have to move to reach one of `orders`.
