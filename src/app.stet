@@ -3,21 +3,21 @@
 import ./course { Course }
 import ./deck { Deck }
 import ./drill { Drill, Question, cards, is_answered, is_refused }
-import ./grade { Grade, are_items, is_grade_for }
+import ./grade { Grade, are_among, is_grade_for }
 import ./lineup { Lineup }
 import ./names
 import ./precedence { Item, Precedence }
-import ./round { Round }
+import ./round { Round, is_round_of }
 
 pub type Screen =
   | menu
   | study(order: List<Item>)
-  | recite(entries: List<Item>)
+  | recite(Round, entries: List<Item>)
   | review(Grade, Lineup)
   | drill(Drill)
 
 // Why what was typed wasn't taken. None of these counts as a mistake.
-pub type Refusal = unknown | ambiguous | repeated(Item) | not_required(Question)
+pub type Refusal = unknown | ambiguous | outside_round | repeated(Item) | not_required(Question)
 
 // The courses are frozen because the event loop copies the whole App at each key.
 pub type App {
@@ -29,10 +29,11 @@ pub type App {
 } where selected < courses.size
   claim belongs_to(@screen, @courses[@selected].deck.precedence)
 
-// No entry is repeated, and neither entries nor a grade are carried over from another list.
+// No entry is repeated or outside its round, and neither entries nor a grade are carried over from
+// another list.
 spec fn belongs_to(screen: Screen, precedence: Precedence) -> Bool {
   match screen {
-    :recite(entries) => are_items(entries, precedence.size)
+    :recite(round, entries) => is_round_of(round, precedence) and are_among(entries, round.asked)
     :review(grade, lineup) => is_grade_for(grade, precedence) and lineup.goal == grade.corrected
     :menu | :study(_) | :drill(_) => true
   }
@@ -56,34 +57,41 @@ pub fn App.select(edit self, position: Size) {
 
 pub fn App.show_menu(edit self) { @go_to(:menu) }
 
-pub fn App.study(edit self) {
-  @go_to(:study(Grade(@deck().precedence, Round.whole(@deck().precedence), []).corrected))
+pub fn App.study(edit self) { @go_to(:study(@course().study_order())) }
+
+pub fn App.recite(edit self) { @go_to(:recite(Round.whole(@deck().precedence), [])) }
+
+pub fn App.start_short_round(edit self) {
+  if @course().short_round() is some(round) { @go_to(:recite(round, [])) }
 }
 
-pub fn App.recite(edit self) { @go_to(:recite([])) }
-
 // Just the item that's named is added, and what's refused leaves the entries as they were.
-spec fn with_typed(entries: [Item], all_names: [Text], typed: Str) -> [Item] {
+spec fn with_typed(round: Round, entries: [Item], all_names: [Text], typed: Str) -> [Item] {
   match names.find(all_names, typed) {
-    :one(item) if not entries.has(item) and not typed.is_blank() => entries + [item]
+    :one(item) if round.asked.has(item) and not entries.has(item) and not typed.is_blank() =>
+      entries + [item]
     else => entries
   }
 }
 
 // Adds what's typed to the entries, and grades them once every item is there.
 pub fn App.add_entry(edit self) {
-  claim if old @screen is :recite(before) {
-    spec after = with_typed(before, @deck().names, old @typed)
-    if before.size < after.size == @deck().names.size {
-      @screen is :review(grade, _) and grade.entries == after
+  claim if old @screen is :recite(round, before) {
+    spec after = with_typed(round, before, @deck().names, old @typed)
+    if before.size < after.size == round.asked.size {
+      @screen is :review(grade, _) and grade.round == round and grade.entries == after
     } else {
-      @screen is :recite(entries) and entries == after
+      @screen is :recite(same, entries) and same == round and entries == after
     }
   }
 
   item = @typed_item() else return
-  size = @deck().names.size
-  :recite(entries) = edit @screen else return
+  :recite(round, entries) = edit @screen else return
+  if not round.asked.has(item) {
+    @refusal = :outside_round
+    return
+  }
+
   if entries.has(item) {
     @refusal = :repeated(item)
     return
@@ -91,27 +99,32 @@ pub fn App.add_entry(edit self) {
 
   entries.push(item)
   @typed.clear()
-  if entries.size == size { @check_entries() }
+  if entries.size == round.asked.size { @check_entries() }
 }
 
 pub fn App.take_back(edit self) {
-  claim if old @screen is :recite(before) {
-    @screen is :recite(entries) and entries == before[..max(before.size - 1, 0)]
+  claim if old @screen is :recite(round, before) {
+    @screen is :recite(same, entries)
+      and same == round
+      and entries == before[..max(before.size - 1, 0)]
   }
 
-  if edit @screen is :recite(entries) { _ = entries.pop() }
+  if edit @screen is :recite(_, entries) { _ = entries.pop() }
   @refusal = none
 }
 
 // Grades the entries before they're all there. One that's still being typed counts too.
 pub fn App.stop_early(edit self) {
   // Every entry is graded, unless the last is refused, and then none is lost.
-  claim if old @screen is :recite(before) {
-    spec after = with_typed(before, @deck().names, old @typed)
+  claim if old @screen is :recite(round, before) {
+    spec after = with_typed(round, before, @deck().names, old @typed)
     if before.size < after.size or (old @typed).is_blank() {
-      @screen is :review(grade, _) and grade.entries == after
+      @screen is :review(grade, _) and grade.round == round and grade.entries == after
     } else {
-      @screen is :recite(entries) and entries == before and @refusal is not none
+      @screen is :recite(same, entries)
+        and same == round
+        and entries == before
+        and @refusal is not none
     }
   }
 
@@ -120,8 +133,8 @@ pub fn App.stop_early(edit self) {
 }
 
 fn App.check_entries(edit self) {
-  :recite(entries) = @screen else return
-  grade = Grade(@deck().precedence, Round.whole(@deck().precedence), entries)
+  :recite(round, entries) = @screen else return
+  grade = Grade(@deck().precedence, round, entries)
   @courses[@selected].edit_value(course => course.count(grade))
   @review(grade)
 }

@@ -8,11 +8,15 @@ import ./drill { Drill, Question, Verdict }
 import ./grade { Fault, Grade }
 import ./lineup { Lineup, Row }
 import ./precedence { Item }
+import ./round { Round }
 
 const tick = 70ms
 
 // A shorter panel does without its blank rows.
 const min_rows_for_gaps = 17
+
+// On a shorter screen, a short round has to make room for its neighbors.
+const min_rows_for_neighbors = 10
 
 const heading = Style { bold: true }
 const muted = Style { dim: true }
@@ -27,7 +31,7 @@ pub fn show(edit app: App) {
     ui.panel(title, height: :fill, gap: gap, padding: (2, gap), () => match app.screen {
       :menu => show_menu(edit app)
       :study(order) => show_study(edit app, order)
-      :recite(entries) => show_recital(edit app, entries)
+      :recite(round, entries) => show_recital(edit app, round, entries, rows)
       :review(grade, lineup) => show_review(edit app, grade, lineup)
       :drill(drill) => show_drill(edit app, drill, gap)
     })
@@ -49,6 +53,7 @@ fn show_menu(edit app: App) {
 
   app.select(selected)
   if ui.is_pressed(:enter, help: "say them") { app.recite() }
+  offer_short_round(edit app)
   if ui.is_pressed(:char('s'), help: "study") { app.study() }
   if ui.is_pressed(:char('q'), help: "quit") { ui.quit() }
 }
@@ -88,24 +93,49 @@ fn requirements_note(deck: Deck, item: Item) -> Text {
   if earlier.is_empty() { "" } else { "(after {earlier.join(", ")})" }
 }
 
-fn show_recital(edit app: App, entries: [Item]) {
+fn show_recital(edit app: App, round: Round, entries: [Item], rows: Int) {
   deck = app.deck()
-  ui.label("Say them in order: item {entries.size + 1} of {deck.names.size}", style: heading)
-  ui.scroll_list("entries", entries.size, follows_end: true, takes_focus: false, at => {
-    numbered(at, deck.names.size, deck.names[entries[at]])
+  ui.column(() => {
+    ui.label("Say them in order: item {entries.size + 1} of {round.asked.size}", style: heading)
+    if round.is_short { show_neighbors(deck.value, round) }
   })
 
-  if prompt(edit app) { app.add_entry() }
-  if ui.is_pressed(:up, help: "take one back") { app.take_back() }
-  if ui.is_pressed(:tab, help: "that's all I know") { app.stop_early() }
+  // When it's cramped, the latest entry and a refusal take turns in one row.
+  is_cramped = round.is_short and rows < min_rows_for_neighbors
+  if not is_cramped or app.refusal is none {
+    ui.scroll_list("entries", entries.size, follows_end: true, takes_focus: false, at => {
+      numbered(at, round.asked.size, deck.names[entries[at]])
+    })
+  }
+
+  // The longer help takes two rows of a narrow screen.
+  (up_help, tab_help) = if is_cramped {
+    ("take back", "stop")
+  } else {
+    ("take one back", "that's all I know")
+  }
+
+  if prompt(edit app, keeps_refusal_row: not is_cramped) { app.add_entry() }
+  if ui.is_pressed(:up, help: up_help) { app.take_back() }
+  if ui.is_pressed(:tab, help: tab_help) { app.stop_early() }
+}
+
+fn show_neighbors(deck: Deck, round: Round) {
+  ui.label(
+    round.before.last().map(item => "They follow {deck.names[item]}.") else "They start the list."
+  )
+  ui.label(
+    round.after.first().map(item => "Then comes {deck.names[item]}.") else "They end the list."
+  )
 }
 
 // Returns true when Enter is pressed.
-fn prompt(edit app: App) -> Bool {
+fn prompt(edit app: App, keeps_refusal_row: Bool = true) -> Bool {
   complaint = match app.refusal {
     none => ""
     some(:unknown) => "That isn't on this list."
     some(:ambiguous) => "That fits more than one item. Type more of its name."
+    some(:outside_round) => "That's outside this round."
     some(:repeated(item)) => "You've already said {app.deck().names[item]}."
     some(:not_required(question)) =>
       "That can go there, but name one that has to come {side(app.deck().value, question)}."
@@ -116,7 +146,7 @@ fn prompt(edit app: App) -> Bool {
     if app.refusal is some(:not_required(_)) {
       // A narrow screen needs a second row to say what's wanted. More could push the prompt off.
       ui.column(height: :at_most(2), () => ui.text(complaint, style: warning))
-    } else {
+    } else if keeps_refusal_row or app.refusal is not none {
       ui.label(complaint, style: warning)
     }
 
@@ -135,7 +165,8 @@ fn show_review(edit app: App, grade: Grade, lineup: Lineup) {
   ui.text(summary(grade), style: if grade.is_perfect() { good } else { heading })
   ui.scroll_list("lineup", lineup.rows.size, at => {
     row = lineup.rows[at]
-    show_row(deck.value, at, row, is_placed: row.indent == 0 and lineup.phase is not :stepping_out)
+    is_placed = row.indent == 0 and lineup.phase is not :stepping_out
+    show_row(deck.value, at, lineup.rows.size, row, is_placed)
   })
 
   if lineup.is_moving() and ui.every("tick", tick) {
@@ -164,15 +195,15 @@ fn animate(edit app: App, step: fn(edit Lineup)) {
   })
 }
 
-fn show_row(deck: Deck, at: Size, row: Row, is_placed: Bool) {
+fn show_row(deck: Deck, at: Size, count: Size, row: Row, is_placed: Bool) {
   name = deck.names[row.item]
-  fault = row.fault else return numbered(at, deck.names.size, "│ {name}")
+  fault = row.fault else return numbered(at, count, "│ {name}")
   if is_placed {
-    return numbered(at, deck.names.size, "│ {name}", "(was {fault_name(fault)})", good)
+    return numbered(at, count, "│ {name}", "(was {fault_name(fault)})", good)
   }
 
   (mark, style) = look(fault)
-  numbered(at, deck.names.size, "{mark} {name}", "({explain(deck, fault)})", style, row.indent)
+  numbered(at, count, "{mark} {name}", "({explain(deck, fault)})", style, row.indent)
 }
 
 table fault_name(fault: Fault) -> Str {
@@ -205,6 +236,13 @@ fn explain(deck: Deck, fault: Fault) -> Text {
 
 fn offer_another_try(edit app: App) {
   if ui.is_pressed(:enter, help: "say them again") { app.recite() }
+  offer_short_round(edit app)
+}
+
+fn offer_short_round(edit app: App) {
+  if not app.course().weak.is_empty() and ui.is_pressed(:char('w'), help: "weak") {
+    app.start_short_round()
+  }
 }
 
 fn show_drill(edit app: App, drill: Drill, gap: Size) {

@@ -92,7 +92,7 @@ test "an entry that can't be taken is explained, and isn't counted" {
 test "Up takes back the last entry" {
   var player = Player()
   player.press("\r{up}mercury\rmars\r{up}venus\r")
-  expect player.app.screen is :recite([0, 1])
+  expect player.app.screen is :recite(_, [0, 1])
 }
 
 test "Tab stops early, and counts the entry that's being typed" {
@@ -163,7 +163,7 @@ test "names that are nearly the same are each taken as typed" {
   list = "Henry VII -> Henry VIII -> C -> C++ -> C# -> Café -> Cafe"
   var player = Player { ..Player(), app: app_with([deck.parse(list, "")]) }
   player.press("\rhenry viii\rhenry vii\rc#\rc++\rcafe\rcafé\r")
-  expect player.app.screen is :recite([1, 0, 4, 3, 6, 5])
+  expect player.app.screen is :recite(_, [1, 0, 4, 3, 6, 5])
 }
 
 test "an answer from another valid order is right" {
@@ -239,7 +239,7 @@ test "Esc leads to the menu after any keys, on any screen size" (
   rows: u8,
   choices: Choices,
 ) {
-  keys = ["\r", "\r\r", "\t", up, down, "s", "r", erase, "mars\r", "venus\r", "earth\r"]
+  keys = ["\r", "\r\r", "\t", up, down, "s", "r", "w", erase, "mars\r", "venus\r", "earth\r"]
   var player = Player((Int(columns), Int(rows)))
   for choice in choices { player.press(keys[choice % keys.size]) }
   player.wait(1)
@@ -381,6 +381,88 @@ test "each list has its own weak items, which keep their requirements on the stu
   screen = player.press(shop_without_sweeping + escape)
   expect screen.contains("7 items, 1 weak") and screen.contains("7 items, 6 requirements")
   expect player.press("s").contains("Sweep the floor  (weak)  (after Switch on the lights)")
+}
+
+test "a short round asks for the stretch around the first weak item, until that isn't weak" {
+  var player = Player.with_year()
+  player.press(two_slips + escape)
+  opening = player.press("w")
+  expect shows(opening, "item 1 of 7 They start the list. Then comes August. >")
+  expect player.press(typing(months[..7])).contains("All in order!")
+  expect player.weak_names() == ["March", "September"]
+  expect player.press("w") == opening
+  player.press(typing(months[..7]))
+  expect player.weak_names() == ["September"]
+
+  expect shows(player.press("w"), "item 1 of 7 They follow May. They end the list. >")
+  expect shows(player.press("may\r"), "That's outside this round. > may")
+  screen = player.press("{erase}{typing(months[6..])}\t")
+  expect screen.contains("6 in order, 1 left out")
+  expect months.filter(month => screen.contains(month)) == months[5..]
+  expect player.press(to_questions).contains("What comes just before June?")
+  expect player.press("may\r").contains("Right: May.")
+  expect shows(player.press("july\rjune\rw"), "They follow March. Then comes November.")
+  expect player.press(typing(months[3..10])).contains("w weak")
+  expect player.weak_names() == ["June"]
+}
+
+test "a short round matches names in the whole list, and accepts any valid order" {
+  steps = "Wake -> Wash -> Dress -> Eat -> Pack | Wash up -> Lock -> Walk -> Ride -> Work"
+  var player = Player.with_chain([steps], (100, 24))
+  player.press("\rwake\rwash\rdress\reat\rwash up\rlock\rwalk\rride\rwork\r\t{escape}")
+  expect shows(player.press("w"), "They follow Wash. Then comes Work.")
+  screen = player.press("wash" + each("\r", "\t"))
+  expect screen.contains("outside this round") and screen.contains("item 1 of 7")
+  expect player.press("{erase}dress\reat\rwash up\rpack\rlock\rwalk\rride\r")
+    .contains("All in order!")
+  expect player.press("wride\rdress\reat\rpack\rwash up\rlock\rwalk\r")
+    .contains("6 in order, 1 misplaced")
+  expect player.weak_names() == ["Ride"]
+}
+
+test "w is offered only if the list has weak items" {
+  var player = Player.with_year()
+  screen = player.press(each("", "\r{typing(months)}"))
+  expect not screen.contains("weak") and player.press("w") == screen
+}
+
+test "Up and Esc work in a short round, and Enter still starts the whole list" {
+  var player = Player.with_year()
+  player.press(two_slips + escape)
+  screen = player.press("wjanuary\rmay\r{up}")
+  expect screen.contains("item 2 of 7") and not screen.contains("May")
+  expect player.weak_names() == ["March", "September"]
+  expect shows(player.press("w{typing(months[..7])}\r"), "item 1 of 12 >")
+}
+
+test "a short round of a short list asks for all of it" {
+  var player = Player.with_chain(trees, (100, 24))
+  player.press("\rash\t{escape}")
+  expect shows(player.press("w"), "item 1 of 5 They start the list. They end the list. >")
+}
+
+test "a short round's count, neighbors and prompt are in sight on any screen" (
+  columns: Columns,
+  rows: Rows,
+  extra_words: ExtraWords,
+) {
+  steps = months.map(month => month + " day".repeat(extra_words))
+  var player = Player.with_chain(steps, each((40, each(8..=10)), (Int(columns), Int(rows))))
+  player.press(year_without("May") + escape)
+  screen = player.press("wmarch\rapril\r")
+  if extra_words == 0 { expect screen.contains("2  April") }
+  refused = player.press("january\r")
+  for text in ["item 3 of 7", "follow February", "comes October", "outside this round. > january"] {
+    expect shows(refused, text)
+  }
+}
+
+test "the smallest screen has room for w among its keys" {
+  var player = Player.with_year((40, 8))
+  menu = player.press(two_slips + escape)
+  expect menu.contains("w weak") and menu.contains("q quit")
+  grade = player.press("w{typing(months[..7])}")
+  expect grade.words().list().join(" ").ends_with("w weak escape lists")
 }
 
 // The rest of these tests play drawn lists by their keys, read the screen as a user would, and
