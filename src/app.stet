@@ -135,7 +135,13 @@ pub fn App.stop_early(edit self) {
 fn App.check_entries(edit self) {
   :recite(round, entries) = @screen else return
   grade = Grade(@deck().precedence, round, entries)
-  @courses[@selected].edit_value(course => course.count(grade))
+  var graded = copy @course().value
+  graded.count(grade)
+  for at in 0..@courses.size {
+    // A file that's named twice is still one list.
+    if at == @selected or @courses[at].is_same_list(graded) { @courses[at] = Frozen.of(graded) }
+  }
+
   @review(grade)
 }
 

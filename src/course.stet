@@ -5,15 +5,28 @@ import ./names
 import ./precedence { Item }
 import ./progress { Progress }
 import ./round { Round }
+import ./store { Slot }
 
-// `weak` is kept so that drawing a screen doesn't have to work out every name's key.
+// `weak` is kept so that drawing a screen doesn't have to work out every name's key. `removed` is
+// found at the start, since a key that's saved later may be from a newer version of the file.
 pub type Course {
   pub readonly deck: Frozen<Deck>,
-  pub readonly progress: Progress = Progress {},
-  pub readonly weak: Set<Item> = Set(),
+  pub readonly progress: Progress,
+  pub readonly weak: Set<Item>,
+  pub readonly is_saved: Bool,
+  slot: Slot,
+  removed: Set<Text>,
 }
 
-pub fn Course.new(take deck: Deck) -> Course { Course { deck: Frozen.of(deck) } }
+pub fn Course.open(take deck: Deck, take slot: Slot) -> Course {
+  (progress, is_saved) = (slot.load(), true) catch _ { (Progress(), false) }
+  (weak, removed) = (weak_items(deck, progress), progress.removed_from(deck))
+  Course { deck: Frozen.of(deck), progress, weak, is_saved, slot, removed }
+}
+
+pub fn Course.is_same_list(self, other: Course) -> Bool {
+  @slot.list is not none and @slot.list == other.slot.list
+}
 
 pub fn Course.study_order(self) -> List<Item> {
   Grade(@deck.precedence, Round.whole(@deck.precedence), []).corrected
@@ -25,14 +38,30 @@ pub fn Course.short_round(self) -> Round? {
   Round.short(order, try order.find_where(item => @weak.has(item)))
 }
 
+// Adds the grade to what's saved by now, or if that fails, to what this run knows.
 pub fn Course.count(edit self, grade: Grade) {
   if grade.entries.is_empty() { return }
-  @progress.count(@deck.value, grade)
+  updated: Progress? = @slot.update((edit saved) => {
+    saved.forget(@removed)
+    saved.count(@deck.value, grade)
+  }) catch _ {
+    none
+  }
+
+  @is_saved = updated is not none
+  if updated is some(saved) {
+    @progress = saved
+    @removed.clear()
+  } else {
+    @progress.count(@deck.value, grade)
+  }
+
   @weak = weak_items(@deck.value, @progress)
 }
 
 fn weak_items(deck: Deck, progress: Progress) -> Set<Item> {
   var weak = Set<Item>()
+  if progress.by_key.is_empty() { return weak }
   for item, name in deck.names {
     if progress.is_weak(names.key(name)) { weak.add(item) }
   }

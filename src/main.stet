@@ -8,8 +8,9 @@ import terminal
 import extra/term_ui as ui
 import ./app { App }
 import ./course { Course }
-import ./deck { Deck }
+import ./deck
 import ./samples
+import ./store { Slot }
 import ./view
 
 // Trains you to say each FILE's items in order. With no FILE, it offers a few samples.
@@ -24,11 +25,19 @@ type Rejected { message: Text }
 // How long the program has to finish after a signal such as SIGTERM.
 const time_to_stop = 5s
 
-fn load(file: cli.File) -> Deck {
+fn load(file: cli.File, folder: Path?) -> Course {
   text = io.read_text(file.path()) catch e { fail Rejected { message: "{e.unquoted()}" } }
-  deck.parse(text, file.text()) catch problem {
+  parsed = deck.parse(text, file.text()) catch problem {
     fail Rejected { message: "{file.text()}: {problem.explain()}" }
   }
+
+  list: Text? = io.real_path(file.path()) catch _ { none }
+  Course.open(parsed, Slot { folder, list })
+}
+
+fn load_samples(folder: Path?) -> List<Course> {
+  samples.by_name()
+    .map(((name, sample)) => Course.open(sample, Slot { folder, list: "sample {name}" }))
 }
 
 // Takes over the terminal, runs the view until it ends, and then puts the terminal back.
@@ -46,13 +55,13 @@ fn run_on_screen(edit app: App) -> ui.Ending {
 
 fn main() -> u8 {
   options = cli.read<Options>("say-them") catch e { return cli.report(e) }
-  decks = options.files.map(file => load(file)) catch rejected {
+  folder = store.state_folder()
+  courses = options.files.map(file => load(file, folder)) catch rejected {
     io.print_error("say-them: {rejected.message}")
     return 1
   }
 
-  offered = if decks.is_empty() { samples.decks() } else { decks }
-  var app = App(offered.map(each => Course(each)))
+  var app = App(if courses.is_empty() { load_samples(folder) } else { courses })
   ending = run_on_screen(edit app) catch e {
     return io.report(1, "say-them: can't use the terminal: {e}")
   }

@@ -11,7 +11,9 @@ pub data Outcome { was_in_order: Bool }
 
 // Items go by the keys of their names, which outlast an edit of the list. Outcomes are oldest
 // first.
-pub data Progress { by_key: Map<Text, List<Outcome>> = Map() }
+pub data Progress { by_key: Map<Text, List<Outcome>> }
+
+pub fn Progress.new() -> Progress { Progress { by_key: Map() } }
 
 pub fn Progress.outcomes(self, key: Str) -> List<Outcome> { @by_key.get(key) else [] }
 
@@ -25,6 +27,14 @@ pub fn Progress.count(edit self, deck: Deck, grade: Grade) {
     @add(names.key(deck.names[item]), Outcome { was_in_order: grade.kept.has(item) })
   }
 }
+
+// The keys of the items that are no longer on the list.
+pub fn Progress.removed_from(self, deck: Deck) -> Set<Text> {
+  if @by_key.is_empty() { return Set() }
+  Set.of(@by_key.keys()).difference(Set.of(deck.names.map(name => names.key(name))))
+}
+
+pub fn Progress.forget(edit self, keys: Set<Text>) { @by_key.retain((key, _) => not keys.has(key)) }
 
 fn Progress.add(edit self, key: Str, outcome: Outcome) {
   outcomes = @outcomes(key) + [outcome]

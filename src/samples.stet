@@ -3,11 +3,13 @@ import ./deck { Deck }
 
 const files = embed "samples/"
 
-pub fn decks() -> List<Deck> {
+// Progress is saved under a sample's file name, so renaming one loses it.
+pub fn by_name() -> List<(Text, Deck)> {
   files.map(((name, bytes)) => {
     text = bytes.utf8() else panic("the samples are UTF-8")
-    deck.parse(text, name) catch _ { panic("the samples are valid lists") }
+    sample = deck.parse(text, name) catch _ { panic("the samples are valid lists") }
+    ("{name}", sample)
   })
 }
 
-expect decks().map(sample => sample.names.size) == [8, 7, 7]
+expect by_name().map(((_, sample)) => sample.names.size) == [8, 7, 7]

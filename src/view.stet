@@ -18,6 +18,8 @@ const min_rows_for_gaps = 17
 // On a shorter screen, a short round has to make room for its neighbors.
 const min_rows_for_neighbors = 10
 
+const not_saved = "Progress isn't being saved"
+
 const heading = Style { bold: true }
 const muted = Style { dim: true }
 const good = Style { color: :green, bold: true }
@@ -50,6 +52,13 @@ fn show_menu(edit app: App) {
       ui.label(counts(course.value), style: muted)
     })
   })
+
+  unsaved = app.courses.filter(course => not course.is_saved).map(course => course.deck.title)
+  if unsaved.size == app.courses.size {
+    ui.label("{not_saved}.", style: warning)
+  } else if not unsaved.is_empty() {
+    ui.label("{not_saved} for: {unsaved.join("; ")}", style: warning)
+  }
 
   app.select(selected)
   if ui.is_pressed(:enter, help: "say them") { app.recite() }
@@ -163,6 +172,7 @@ fn prompt(edit app: App, keeps_refusal_row: Bool = true) -> Bool {
 fn show_review(edit app: App, grade: Grade, lineup: Lineup) {
   deck = app.deck()
   ui.text(summary(grade), style: if grade.is_perfect() { good } else { heading })
+  if not app.course().is_saved { ui.label("{not_saved}.", style: warning) }
   ui.scroll_list("lineup", lineup.rows.size, at => {
     row = lineup.rows[at]
     is_placed = row.indent == 0 and lineup.phase is not :stepping_out

@@ -1,8 +1,12 @@
 // A Session runs the view with no terminal.
 import random
+import system { FakeDisk }
 import ./models { Puzzle, always_precedes, fewest_moves, is_before, small_size, valid_orders }
 import ./samples
+import ./store { Slot }
 import ./year { marked_weak, months, two_slips, typing, year_without }
+
+with Fs, Disk, FileInfo, FileControl = FakeDisk.new()
 
 const up = "\x1b[A"
 const down = "\x1b[B"
@@ -15,10 +19,14 @@ const neptune_first = "\rneptune\rmercury\rvenus\rearth\rmars\rjupiter\rsaturn\r
 
 type Player { app: App, session: ui.Session }
 
-fn app_with(decks: [Deck]) -> App { App(decks.map(each => Course(each))) }
+fn sample_decks() -> List<Deck> { samples.by_name().map(((_, sample)) => sample) }
+
+fn app_with(decks: [Deck]) -> App {
+  App(decks.map(each => Course.open(each, Slot { folder: "state", list: each.title })))
+}
 
 fn Player.new(size: (Int, Int) = (100, 24)) -> Player {
-  Player { app: app_with(samples.decks()), session: ui.Session.new(size) }
+  Player { app: app_with(sample_decks()), session: ui.Session.new(size) }
 }
 
 // Returns the text on the screen after these keys.
@@ -477,7 +485,7 @@ fn tree_named(name: Str) -> Item {
 // Loads the puzzle's list from its text, after another list, and selects it.
 fn Player.with_list(puzzle: Puzzle) -> Player {
   lines = puzzle.precedence.stated.map(each => "{trees[each.first]} -> {trees[each.second]}")
-  decks = [samples.decks()[0], deck.parse((trees + lines).join("\n"), "Trees")]
+  decks = [sample_decks()[0], deck.parse((trees + lines).join("\n"), "Trees")]
   var player = Player { ..Player(), app: app_with(decks) }
   player.press(down)
   player
