@@ -15,13 +15,14 @@ pub type Course {
   pub readonly weak: Set<Item>,
   pub readonly is_saved: Bool,
   slot: Slot,
+  unsaved: Progress,
   removed: Set<Text>,
 }
 
 pub fn Course.open(take deck: Deck, take slot: Slot) -> Course {
   (progress, is_saved) = (slot.load(), true) catch _ { (Progress(), false) }
   (weak, removed) = (weak_items(deck, progress), progress.removed_from(deck))
-  Course { deck: Frozen.of(deck), progress, weak, is_saved, slot, removed }
+  Course { deck: Frozen.of(deck), progress, weak, is_saved, slot, unsaved: Progress(), removed }
 }
 
 pub fn Course.is_same_list(self, other: Course) -> Bool {
@@ -38,12 +39,15 @@ pub fn Course.short_round(self) -> Round? {
   Round.short(order, try order.find_where(item => @weak.has(item)))
 }
 
-// Adds the grade to what's saved by now, or if that fails, to what this run knows.
+// Adds the grade to what's saved by now, or if that fails, to what this run knows and
+// will save with its next grade.
 pub fn Course.count(edit self, grade: Grade) {
   if grade.entries.is_empty() { return }
+  time = @progress.next_time(Clock.now())
   updated: Progress? = @slot.update((edit saved) => {
     saved.forget(@removed)
-    saved.count(@deck.value, grade)
+    saved.merge(@unsaved)
+    saved.count(@deck.value, grade, time)
   }) catch _ {
     none
   }
@@ -51,9 +55,11 @@ pub fn Course.count(edit self, grade: Grade) {
   @is_saved = updated is not none
   if updated is some(saved) {
     @progress = saved
+    @unsaved = Progress()
     @removed.clear()
   } else {
-    @progress.count(@deck.value, grade)
+    @progress.count(@deck.value, grade, time)
+    @unsaved.count(@deck.value, grade, time)
   }
 
   @weak = weak_items(@deck.value, @progress)

@@ -6,8 +6,8 @@ import ./names
 // How many of an item's latest attempts decide whether it's weak.
 const remembered = 2
 
-// How an item went in one attempt that asked for it.
-pub data Outcome { was_in_order: Bool }
+// How an item went in one attempt that asked for it. `time` is for saving it late.
+pub data Outcome { time: Moment, was_in_order: Bool }
 
 // Items go by the keys of their names, which outlast an edit of the list. Outcomes are oldest
 // first.
@@ -22,9 +22,33 @@ pub fn Progress.is_weak(self, key: Str) -> Bool {
 }
 
 // Adds an outcome for each item that the attempt asked for.
-pub fn Progress.count(edit self, deck: Deck, grade: Grade) {
+pub fn Progress.count(edit self, deck: Deck, grade: Grade, time: Moment) {
   for item in grade.corrected {
-    @add(names.key(deck.names[item]), Outcome { was_in_order: grade.kept.has(item) })
+    @add(names.key(deck.names[item]), Outcome { time, was_in_order: grade.kept.has(item) })
+  }
+}
+
+// The time for a new attempt, which is after all of these even if the clock has been set back.
+pub fn Progress.next_time(self, now: Moment) -> Moment {
+  var time = now
+  for _, outcomes in @by_key {
+    for outcome in outcomes { time = max(time, outcome.time + 1ms) }
+  }
+
+  time
+}
+
+// Fits in outcomes that couldn't be saved in their turn. Some may be here already, since a save can
+// fail after it has replaced the file.
+pub fn Progress.merge(edit self, late: Progress) {
+  for key, outcomes in late.by_key {
+    var merged = @outcomes(key)
+    for outcome in outcomes {
+      if merged.has(outcome) { continue }
+      merged.insert(merged.find_where(other => other.time > outcome.time) else merged.size, outcome)
+    }
+
+    @by_key[key] = merged.last_items(remembered)
   }
 }
 

@@ -1,8 +1,10 @@
 // These tests run the real main, often several times, on a simulated machine.
 import file_details
+import sim
 import extra/tui
 import server/scenarios {
-  HostProcess, becomes_true, main_host, read_file, start_command, wait, write_file,
+  HostProcess, becomes_true, main_host, power_loss, read_file, set_disk_fault, start_command, wait,
+  write_file,
 }
 import ./main
 import ./year { marked_weak, months, two_slips, typing, year_without }
@@ -195,5 +197,64 @@ test "with nowhere to save, there's a warning, and weak items last for the run" 
     run = open()
     expect screen(run).contains(warning) and press(run, year_without("May")).contains(warning)
     expect weak_names(run) == ["May"] and saved_files().is_empty()
+  })
+}
+
+test "a grade that couldn't be saved is saved with the next, and the warning goes" with scenarios {
+  with_machine(() => {
+    run = open()
+    set_disk_fault(:full)
+    expect press(run, year_without("May")).contains(warning) and to_menu(run).contains(warning)
+    set_disk_fault(:ok)
+    expect not press(run, year_without("June")).contains(warning)
+    expect not to_menu(run).contains(warning) and weak_names(open()) == ["May", "June"]
+  })
+}
+
+// Whether the run shows a grade with no warning, before it ends.
+fn shows_saved_grade(run: HostProcess) -> Bool {
+  for _ in 0..600 {
+    if screen(run).contains("11 in order") { return not screen(run).contains(warning) }
+    if run.exit_code() is not none { return false }
+
+    // A simulated panic undoes the key, so no grade is shown.
+    if screen(run).contains("A bug stopped the last change") { return false }
+    wait(1s)
+  }
+
+  panic("a run that's still going shows its grade")
+}
+
+test "whatever fails, a grade that's shown with no warning is kept, and nothing is damaged"
+    with scenarios {
+  with_machine(() => {
+    is_first = each(true, false)
+    if not is_first { slip_twice() }
+    run = open()
+    is_promised = simulate(() => {
+      run.type_text(year_without("May"))
+      shows_saved_grade(run)
+    })
+
+    power_loss()
+    next = open()
+    expect not screen(next).contains(warning)
+    weak = weak_names(next)
+    expect weak.has("May") or not is_promised
+    expect weak.filter(name => name != "May") == if is_first { [] } else { ["March", "September"] }
+  })
+}
+
+test "two runs that grade at the same moment keep both grades" with scenarios {
+  with_machine(() => {
+    (first, second) = (open(), open())
+    simulate(only: [], () => {
+      sim.set_max_delay(100ms)  // The pauses in one save add up to less than the other will wait.
+      first.type_text(year_without("March"))
+      second.type_text(year_without("October"))
+      expect shows_saved_grade(first) and shows_saved_grade(second)
+    })
+
+    expect weak_names(open()) == ["March", "October"]
   })
 }
