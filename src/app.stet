@@ -85,6 +85,11 @@ pub fn App.add_entry(edit self) {
     }
   }
 
+  claim if old @screen is :recite(round, before) {
+    spec after = with_typed(round, before, @deck().names, old @typed)
+    (@refusal is none) == (before.size < after.size or (old @typed).is_blank())
+  }
+
   item = @typed_item() else return
   :recite(round, entries) = edit @screen else return
   if not round.asked.has(item) {
@@ -133,6 +138,16 @@ pub fn App.stop_early(edit self) {
 }
 
 fn App.check_entries(edit self) {
+  claim identical(@deck(), old @deck())
+  claim if old @screen is :recite(round, entries) {
+    @screen is :review(grade, _)
+      and grade.round == round
+      and grade.entries == entries
+      and @refusal is none
+  } else {
+    identical(self, old self)
+  }
+
   :recite(round, entries) = @screen else return
   grade = Grade(@deck().precedence, round, entries)
   var graded = copy @course().value
@@ -222,6 +237,13 @@ fn App.typed_item(edit self) -> Item? {
   claim every item, name in @deck().names {
     if names.key(name) == names.key(@typed) and not @typed.is_blank() { result == item }
   }
+
+  claim match names.find(@deck().names, @typed) {
+    :one(item) if not @typed.is_blank() => result == item and @refusal is none
+    else => result is none and (@refusal is none) == @typed.is_blank()
+  }
+
+  claim identical(self, App { ..old self, refusal: @refusal })
 
   @refusal = none
   if @typed.is_blank() { return none }

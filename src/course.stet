@@ -1,10 +1,10 @@
 // A list, with the user's progress on it.
 import ./deck { Deck }
-import ./grade { Grade }
+import ./grade { Grade, is_valid_order, valid_order_has_no_clash }
 import ./names
 import ./precedence { Item }
 import ./progress { Progress }
-import ./round { Round }
+import ./round { Round, is_round_of }
 import ./store { Slot }
 
 // `weak` is kept so that drawing a screen doesn't have to work out every name's key. `removed` is
@@ -30,18 +30,25 @@ pub fn Course.is_same_list(self, other: Course) -> Bool {
 }
 
 pub fn Course.study_order(self) -> List<Item> {
+  claim is_valid_order(@deck.precedence, result)
+
   Grade(@deck.precedence, Round.whole(@deck.precedence), []).corrected
 }
 
 // Returns none if no item is weak.
 pub fn Course.short_round(self) -> Round? {
+  claim if result is some(round) { is_round_of(round, @deck.precedence) }
+
   order = @study_order()
+  proof valid_order_has_no_clash(@deck.precedence, order)
   Round.short(order, try order.find_where(item => @weak.has(item)))
 }
 
 // Adds the grade to what's saved by now, or if that fails, to what this run knows and
 // will save with its next grade.
 pub fn Course.count(edit self, grade: Grade) {
+  claim identical(@deck, old @deck)
+
   if grade.entries.is_empty() { return }
   time = @progress.next_time(Clock.now())
   updated: Progress? = @slot.update((edit saved) => {

@@ -1,7 +1,7 @@
 // Judges one attempt at a list: what went wrong with each item, and the nearest valid order.
 import ./blame { Selection, is_clash, is_selection, leaves_alone }
 import ./precedence { Item, Placing, Precedence, satisfies }
-import ./round { Round, is_round_of }
+import ./round { Round, asked_are_items, is_round_of }
 
 // `early` and `late` name the farthest entry that stays and that the item has to pass.
 pub type Fault = early(Item) | late(Item) | forgotten
@@ -88,21 +88,17 @@ pub fn Grade.new(precedence: Precedence, round: Round, entries: [Item]) -> Grade
     }
   }
 
+  proof asked_are_items(round, precedence)
   positions = blame.staying(precedence, entries)
   kept = positions.map(at => entries[at])
   proof selecting_is_filtering(entries, precedence.size, positions, kept, entries.size, kept.size)
   prove if kept.size == entries.size { kept == entries }
-  proof pigeonhole_in_range(entries, item => item, 0, precedence.size)
+  prove if has_no_clash(precedence, entries) { kept.size == entries.size }
 
-  // A valid order is reached by moving nothing, so nothing can have been blamed.
-  prove if is_valid_order(precedence, entries) { kept.size == entries.size } by {
-    spec placing = placing_of(entries)
-    spec everything = Selection { positions: List.filled_by(entries.size, at => Size(at)) }
-    prove satisfies(placing, precedence.size, precedence.stated)
-    prove leaves_alone(placing, entries, everything.positions)
-  }
-
-  Grade { round, entries, kept, corrected: complete(precedence, round.asked, entries, kept) }
+  corrected = complete(precedence, round.asked, entries, kept)
+  proof putting_in_place(precedence, round, entries)
+  proof putting_in_place(precedence, round, corrected)
+  Grade { round, entries, kept, corrected }
 }
 
 pub fn Grade.misplaced_count(self) -> Int {
@@ -124,7 +120,13 @@ pub fn Grade.is_perfect(self) -> Bool { @kept.size == @corrected.size }
 pub fn Grade.whole_order(self) -> List<Item> { @round.before + @corrected + @round.after }
 
 // The items that were misplaced or forgotten, in their corrected order.
-pub fn Grade.troublesome(self) -> List<Item> { @corrected.filter(item => not @kept.has(item)) }
+pub fn Grade.troublesome(self) -> List<Item> {
+  claim every item: Item {
+    result.has(item) == (@round.asked.has(item) and not @kept.has(item))
+  }
+
+  @corrected.filter(item => not @kept.has(item))
+}
 
 pub fn Grade.fault(self, precedence: Precedence, item: Item) -> Fault? {
   claim (result is some(:forgotten)) == not @entries.has(item)
@@ -223,6 +225,24 @@ pub proof fn valid_order_has_no_clash(precedence: Precedence, order: [Item]) {
   pigeonhole_in_range(order, item => item, 0, precedence.size)
   placing = placing_of(order)
   prove satisfies(placing, precedence.size, precedence.stated)
+}
+
+// Whether a stretch makes the whole list valid depends on the stretch alone.
+proof fn putting_in_place(precedence: Precedence, round: Round, stretch: [Item]) {
+  require is_round_of(round, precedence), are_among(stretch, round.asked)
+  claim is_valid_order(precedence, round.before + stretch + round.after)
+    == (stretch.size == round.asked.size and has_no_clash(precedence, stretch))
+
+  order = round.before + stretch + round.after
+  asked_are_items(round, precedence)
+  if is_valid_order(precedence, order) {
+    valid_order_has_no_clash(precedence, order)
+    prove every at, item in stretch { order[round.before.size + at] == item }
+    prove has_no_clash(precedence, stretch)
+  } else if stretch.size == round.asked.size and has_no_clash(precedence, stretch) {
+    prove are_items(order, precedence.size)
+    prove has_no_clash(precedence, order)
+  }
 }
 
 // By induction on `done`, where the first `done` entries include `found` of those selected.

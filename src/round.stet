@@ -24,6 +24,8 @@ pub spec fn is_round_of(round: Round, precedence: Precedence) -> Bool {
 }
 
 pub fn Round.whole(precedence: Precedence) -> Round {
+  claim is_round_of(result, precedence) and result.before.is_empty() and result.after.is_empty()
+
   asked = List.filled_by(precedence.size, item => Item(item))
   Round { before: [], asked, after: [], is_short: false }
 }
@@ -31,6 +33,12 @@ pub fn Round.whole(precedence: Precedence) -> Round {
 // `weak_at` is the first weak item's position in `order`.
 pub fn Round.short(order: [Item], weak_at: Size) -> Round {
   require weak_at < order.size
+  claim result.before + result.asked + result.after == order
+  claim result.asked.size == min(7, order.size)
+
+  // It starts two places before the weak item, unless that would run off an end.
+  claim result.before.size == max(min(weak_at - 2, order.size - 7), 0)
+  claim result.asked.has(order[weak_at])
 
   size = min(short_size, order.size)
   start = (weak_at - run_up).clamp(0, order.size - size)
@@ -40,4 +48,12 @@ pub fn Round.short(order: [Item], weak_at: Size) -> Round {
     after: order[start + size..],
     is_short: true,
   }
+}
+
+pub proof fn asked_are_items(round: Round, precedence: Precedence) {
+  require is_round_of(round, precedence)
+  claim are_items(round.asked, precedence.size)
+
+  order = round.before + round.asked + round.after
+  prove every at, item in round.asked { order[round.before.size + at] == item }
 }
