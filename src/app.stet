@@ -28,6 +28,10 @@ pub type App {
   pub readonly refusal: Refusal? = none,
 } where selected < courses.size
   claim belongs_to(@screen, @courses[@selected].deck.precedence)
+  // Only the end of an attempt changes progress.
+  claim every method except [add_entry, stop_early, check_entries] {
+    identical(@courses, old @courses)
+  }
 
 // No entry is repeated or outside its round, and neither entries nor a grade are carried over from
 // another list.
@@ -138,6 +142,8 @@ pub fn App.stop_early(edit self) {
 }
 
 fn App.check_entries(edit self) {
+  claim before App.review(_, shown) { Course.count(_, shown) returned _ }
+  claim Course.count.calls.size <= 1
   claim identical(@deck(), old @deck())
   claim if old @screen is :recite(round, entries) {
     @screen is :review(grade, _)

@@ -18,6 +18,12 @@ pub type Course {
   unsaved: Progress,
   removed: Set<Text>,
 }
+  claim are_the_weak(@weak, @deck.names, @progress)
+
+spec fn are_the_weak(items: Set<Item>, all_names: [Text], progress: Progress) -> Bool {
+  (every item in items { item < all_names.size })
+    and every item, name in all_names { items.has(item) == progress.is_weak(names.key(name)) }
+}
 
 pub fn Course.open(take deck: Deck, take slot: Slot) -> Course {
   (progress, is_saved) = (slot.load(), true) catch _ { (Progress(), false) }
@@ -35,12 +41,20 @@ pub fn Course.study_order(self) -> List<Item> {
   Grade(@deck.precedence, Round.whole(@deck.precedence), []).corrected
 }
 
-// Returns none if no item is weak.
 pub fn Course.short_round(self) -> Round? {
   claim if result is some(round) { is_round_of(round, @deck.precedence) }
+  claim (result is none) == @weak.is_empty()
+
+  // It's the round for the first weak item in the study order.
+  claim every at, item in @study_order() {
+    if @weak.has(item) and not @study_order()[..at].any(earlier => @weak.has(earlier)) {
+      result == Round.short(@study_order(), at)
+    }
+  }
 
   order = @study_order()
   proof valid_order_has_no_clash(@deck.precedence, order)
+  prove @weak.is_empty() or order.has(@weak.keys()[0])
   Round.short(order, try order.find_where(item => @weak.has(item)))
 }
 
@@ -48,6 +62,11 @@ pub fn Course.short_round(self) -> Round? {
 // will save with its next grade.
 pub fn Course.count(edit self, grade: Grade) {
   claim identical(@deck, old @deck)
+  claim if grade.entries.is_empty() {
+    identical(self, old self) and Slot.update never called
+  } else if @is_saved {
+    Slot.update returned _
+  }
 
   if grade.entries.is_empty() { return }
   time = @progress.next_time(Clock.now())
@@ -73,6 +92,8 @@ pub fn Course.count(edit self, grade: Grade) {
 }
 
 fn weak_items(deck: Deck, progress: Progress) -> Set<Item> {
+  claim are_the_weak(result, deck.names, progress)
+
   var weak = Set<Item>()
   if progress.by_key.is_empty() { return weak }
   for item, name in deck.names {

@@ -17,13 +17,49 @@ pub fn Progress.new() -> Progress { Progress { by_key: Map() } }
 
 pub fn Progress.outcomes(self, key: Str) -> List<Outcome> { @by_key.get(key) else [] }
 
+// Whether the item went wrong in the attempt that's `ago` from the end, where 1 is the last.
+spec fn went_wrong(outcomes: [Outcome], ago: Int) -> Bool {
+  1 <= ago <= outcomes.size and not outcomes[outcomes.size - ago].was_in_order
+}
+
+// An attempt that asked for the item is now its last, and the one that was last is the one before.
+spec fn is_counted(
+  before: [Outcome],
+  after: [Outcome],
+  was_asked: Bool,
+  was_in_order: Bool,
+) -> Bool {
+  if not was_asked { return after == before }
+  went_wrong(after, 1) != was_in_order and went_wrong(after, 2) == went_wrong(before, 1)
+}
+
 pub fn Progress.is_weak(self, key: Str) -> Bool {
+  claim result == (went_wrong(@outcomes(key), 1) or went_wrong(@outcomes(key), 2))
+
   @outcomes(key).last_items(remembered).any(outcome => not outcome.was_in_order)
 }
 
 // Adds an outcome for each item that the attempt asked for.
 pub fn Progress.count(edit self, deck: Deck, grade: Grade, time: Moment) {
-  for item in grade.corrected {
+  claim every item, name in deck.names {
+    is_counted(
+      (old self).outcomes(names.key(name)),
+      @outcomes(names.key(name)),
+      grade.round.asked.has(item),
+      grade.kept.has(item),
+    )
+  }
+
+  for at, item in grade.corrected {
+    invariant every other, name in deck.names {
+      is_counted(
+        (old self).outcomes(names.key(name)),
+        @outcomes(names.key(name)),
+        grade.corrected[..at].has(other),
+        grade.kept.has(other),
+      )
+    }
+
     @add(names.key(deck.names[item]), Outcome { time, was_in_order: grade.kept.has(item) })
   }
 }
@@ -61,6 +97,11 @@ pub fn Progress.removed_from(self, deck: Deck) -> Set<Text> {
 pub fn Progress.forget(edit self, keys: Set<Text>) { @by_key.retain((key, _) => not keys.has(key)) }
 
 fn Progress.add(edit self, key: Str, outcome: Outcome) {
+  claim is_counted((old self).outcomes(key), @outcomes(key), true, outcome.was_in_order)
+  claim every other: Text {
+    other == key or @outcomes(other) == (old self).outcomes(other)
+  }
+
   outcomes = @outcomes(key) + [outcome]
   @by_key[key] = outcomes.last_items(remembered)
 }

@@ -38,6 +38,8 @@ pub fn Slot.load(self) -> Progress {
 
 // Changes what's saved by now, while other runs wait, and returns the result once it's on the disk.
 pub fn Slot.update(self, change: readonly fn(edit Progress)) -> Progress {
+  claim if succeeds { io.update_private returned _ }
+
   (some(folder), some(list)) = (@folder, @list) else fail NoPlace {}
   io.make_folders(folder)
   var progress = Progress()
