@@ -473,6 +473,17 @@ test "the smallest screen has room for w among its keys" {
   expect grade.words().list().join(" ").ends_with("w weak escape lists")
 }
 
+test "the warning that progress isn't saved is in sight on any screen" (
+  columns: Columns,
+  rows: Rows,
+) {
+  course = Course.open(deck.parse(months.join(" -> "), ""), Slot { folder: none, list: "year" })
+  var player = Player { app: App([course]), session: ui.Session.new((columns, rows)) }
+  for keys in [two_slips, "\r", "\r\r", "r", escape] {
+    expect player.press(keys).contains("Progress isn't being saved.")
+  }
+}
+
 // The rest of these tests play drawn lists by their keys, read the screen as a user would, and
 // judge what it says by trying every order.
 

@@ -16,9 +16,8 @@ fn wait_for(terminal: net.Conn, edit screen: tui.Pane, text: Str) {
   }
 }
 
-// Runs the program on `list`, types the entries, and then for each step of `script`, waits for its
-// text and presses its keys.
-fn play(list: Str, entries: [Text], script: [(Text, Text)]) {
+// Progress goes below this script's folder, and not to the home of whoever runs the tests.
+fn start(folder: Path, file: Str) -> exec.Child {
   program = settings.program("PROGRAM") else panic("PROGRAM isn't set")
   options = exec.Start {
     input: :terminal,
@@ -26,10 +25,21 @@ fn play(list: Str, entries: [Text], script: [(Text, Text)]) {
     rows: 24,
     columns: 80,
     input_permit: exec.any_input(),
+    folder,
+    settings: [exec.any_env("XDG_STATE_HOME", io.real_path(".") + "/state")],
   }
 
+  :started(child) =
+    exec.start("{program} {exec.any_argument(file)}", options) else panic("it didn't start")
+  child
+}
+
+// Runs the program on `list`, types the entries, and then for each step of `script`, waits for its
+// text and presses its keys.
+fn play(list: Str, entries: [Text], script: [(Text, Text)]) {
+  io.remove_tree("state")
   io.save("steps.txt", list)
-  :started(child) = exec.start("{program} steps.txt", options) else panic("it didn't start")
+  child = start(".", "steps.txt")
   terminal = Exec.stream(child, :input) else panic("it has no terminal")
   var screen = tui.Pane.new(80, 24, 0)
   wait_for(terminal, edit screen, "1,000 items")
@@ -89,7 +99,38 @@ fn say_stages_at_random() {
   play(list, order.map(item => steps[item]), script)
 }
 
+// Follows `script` as `play` does, and at its end kills the program by dropping it.
+fn play_and_kill(folder: Path, file: Str, script: [(Text, Text)]) {
+  child = start(folder, file)
+  terminal = Exec.stream(child, :input) else panic("it has no terminal")
+  var screen = tui.Pane.new(80, 24, 0)
+  for (text, keys) in script {
+    wait_for(terminal, edit screen, text)
+    terminal.add(keys.bytes)
+  }
+}
+
+fn come_back_to_weak_items() {
+  io.remove_tree("state")
+  io.save("steps.txt", steps.join("\n-> "))
+  io.make_folders("elsewhere")
+  round = steps[..7].join("\r") + "\r"
+  play_and_kill(".", "steps.txt", [("999 requirements", "\rstep 1\t"), ("999 left out", "")])
+  play_and_kill("elsewhere", "../steps.txt", [
+    ("1,000 items, 999 weak", "w"),
+    ("Then comes Step 8.", round),
+    ("All in order!", ""),
+  ])
+  play_and_kill(".", "steps.txt", [
+    ("999 weak", "w{round}"),
+    ("All in order!", "\x1b"),
+    ("993 weak", "w"),
+    ("They follow Step 5.", ""),
+  ])
+}
+
 fn main() {
   say_a_chain_backward()
   say_stages_at_random()
+  come_back_to_weak_items()
 }
