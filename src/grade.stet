@@ -1,7 +1,7 @@
 // Judges one attempt at a list: what went wrong with each item, and the nearest valid order.
 import ./blame { Selection, is_clash, is_selection, leaves_alone }
 import ./precedence { Item, Placing, Precedence, satisfies }
-import ./round { Round, asked_are_items, is_round_of }
+import ./round { Round, is_round_of }
 
 // `early` and `late` name the farthest entry that stays and that the item has to pass.
 pub type Fault = early(Item) | late(Item) | forgotten
@@ -88,11 +88,9 @@ pub fn Grade.new(precedence: Precedence, round: Round, entries: [Item]) -> Grade
     }
   }
 
-  proof asked_are_items(round, precedence)
   positions = blame.staying(precedence, entries)
   kept = positions.map(at => entries[at])
   proof selecting_is_filtering(entries, precedence.size, positions, kept, entries.size, kept.size)
-  prove if kept.size == entries.size { kept == entries }
   prove if has_no_clash(precedence, entries) { kept.size == entries.size }
 
   corrected = complete(precedence, round.asked, entries, kept)
@@ -174,8 +172,6 @@ fn complete(precedence: Precedence, asked: [Item], entries: [Item], kept: [Item]
       if asked.has(done) { order.has(done) }
     }
 
-    invariant every each in order { asked.has(each) }
-    invariant every each in kept { order.has(each) }
     invariant order.filter(each => kept.has(each)) == kept
 
     if order.has(item) or not asked.has(item) { continue }
@@ -234,15 +230,7 @@ proof fn putting_in_place(precedence: Precedence, round: Round, stretch: [Item])
     == (stretch.size == round.asked.size and has_no_clash(precedence, stretch))
 
   order = round.before + stretch + round.after
-  asked_are_items(round, precedence)
-  if is_valid_order(precedence, order) {
-    valid_order_has_no_clash(precedence, order)
-    prove every at, item in stretch { order[round.before.size + at] == item }
-    prove has_no_clash(precedence, stretch)
-  } else if stretch.size == round.asked.size and has_no_clash(precedence, stretch) {
-    prove are_items(order, precedence.size)
-    prove has_no_clash(precedence, order)
-  }
+  if is_valid_order(precedence, order) { valid_order_has_no_clash(precedence, order) }
 }
 
 // By induction on `done`, where the first `done` entries include `found` of those selected.

@@ -49,11 +49,3 @@ pub fn Round.short(order: [Item], weak_at: Size) -> Round {
     is_short: true,
   }
 }
-
-pub proof fn asked_are_items(round: Round, precedence: Precedence) {
-  require is_round_of(round, precedence)
-  claim are_items(round.asked, precedence.size)
-
-  order = round.before + round.asked + round.after
-  prove every at, item in round.asked { order[round.before.size + at] == item }
-}
