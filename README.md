@@ -19,6 +19,20 @@ The last row always shows the keys. Pick a list and press Enter, or `s` to study
 
 A question wants a neighbor that the list requires to be on that side. An item that merely can go there is refused, and isn't a miss. Tab shows a right answer.
 
+## Weak items and short rounds
+
+An item that you misplace or leave out is weak until it's been in order in two successive graded attempts that asked for it. Drill answers, replays, and attempts that are abandoned or have no entries don't count. The menu has each list's count, and the study screen marks them "(weak)".
+
+If a list has weak items, `w` starts a short round, from the menu or wherever Enter offers another try. It asks for seven consecutive items of the study order, from two places before the first weak one, slid to fit the list. A list of seven or fewer is asked whole. You're shown the items on either side, and one from outside the stretch is refused, which isn't a mistake. The grade has just the stretch, but the questions and their answers can name any item.
+
+## Your progress
+
+It's saved before each grade appears, in `$XDG_STATE_HOME/say-them`, or else in `~/.local/state/say-them`. **To start afresh, delete that folder.** Each list has one JSON file there, which begins with the list's path or the sample's name, so you can also delete just one. Your list files are never written.
+
+A file keeps its progress however you write its path, but not if you move or copy it. When you edit it, items keep their progress by name. Two runs can be open at once.
+
+If a list's progress is damaged, or can't be read or written, the menu and the grade say that progress isn't being saved, and weak items last for that run. A file that couldn't be read is left as it is, until you mend or delete it. Each counted grade tries again, and if that works, the run's earlier grades of that list are saved too.
+
 ## Writing a list
 
     title: Making tea
@@ -57,13 +71,19 @@ The proofs begin once a file has been read into items and requirements, and end 
 
 **Names**
 - A name that's typed in full is taken for that item, however near the other names are. That case, spacing and invisible characters are ignored in this, and that symbols and accents aren't, is only tested.
-- Enter adds just the item that what you typed was matched to, never one that was already said, and adds nothing if it's refused. The last entry brings a grade of exactly those entries, and so does stopping early. Taking one back removes just the last.
+- Enter adds just the item that what you typed was matched to, never one that was already said or is outside the round, and adds nothing if it's refused. The last entry brings a grade of exactly those entries, and so does stopping early. Taking one back removes just the last.
 
 **Grades** (all checked)
-- An attempt is accepted exactly when it has every item and meets every requirement.
+- An attempt is accepted exactly when it has every item and meets every requirement. A short round is accepted exactly when the whole list would be, with the entries in the stretch's place.
 - No valid order can be reached by moving fewer entries than were blamed. The counts are those of the entries that were blamed and the items that were left out.
 - Exactly those items have a fault. One that's too early or too late names an entry that stays, and that it was on the wrong side of.
-- The corrected order has every item once, meets every requirement, and leaves the entries that weren't blamed in the order that they were typed.
+- The corrected order has every item that was asked for once, makes the whole list valid in their place, and leaves the entries that weren't blamed in the order that they were typed.
+
+**Weak items and short rounds**
+- An item is weak exactly when one of its last two recorded attempts went wrong. Recording a grade makes it the last attempt of each item that it asked for, and leaves the list's other items alone. That it's recorded in the right progress, and survives saving, loading and a second run, is only tested.
+- Nothing but entering an item or stopping early changes a run's progress, and a grade with no entries changes and saves nothing.
+- Before any other grade is shown, a save has succeeded, or counting it has marked the list as not saved. What the save holds, and showing the warning, are only tested.
+- There's a short round exactly when an item is weak. It's the stretch of the study order that's described above, and has the first weak item in it.
 
 **The animation**
 - It starts with the entries as they were typed, a row with no fault never steps out, and once it has settled the rows are in the corrected order. It can't keep moving forever: stepping out ends in the pause, and the walk ends with it settled.
@@ -82,4 +102,5 @@ The proofs begin once a file has been read into items and requirements, and end 
 - **Partial names and slips,** against a plain model, on names that are nearly the same. Signs and punctuation mustn't lead a word to the wrong item.
 - **Which circle is shown, and who is blamed in a tie,** against plain models.
 - **The screens.** Drawn games of five items are played by their keys. The counts, marks, notes and questions are read off the screen, and judged by trying every order. The prompt has to stay in sight on screens as small as 40 by 8, and a long list has to scroll to a row that's out of line.
-- **The other keys, and starting and stopping,** mostly by examples. test/run.stet plays two lists of 1,000 items through the built program.
+- **Saved progress.** Drawn attempts by two runs on a failing disk have to leave the weak items that their whole history gives. On a simulated machine, the program is killed, loses power and meets disk faults as it saves, and a grade that it showed with no warning has to be kept. Paths, edits and damaged files are tried by examples.
+- **The other keys, and starting and stopping,** mostly by examples. test/run.stet plays two lists of 1,000 items through the built program, and kills it between short rounds of a third.
