@@ -108,6 +108,8 @@ fn play_and_kill(folder: Path, file: Str, script: [(Text, Text)]) {
     wait_for(terminal, edit screen, text)
     terminal.add(keys.bytes)
   }
+
+  _ = take child
 }
 
 fn come_back_to_weak_items() {
