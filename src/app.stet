@@ -63,9 +63,17 @@ pub fn App.show_menu(edit self) { @go_to(:menu) }
 
 pub fn App.study(edit self) { @go_to(:study(@course().study_order())) }
 
-pub fn App.recite(edit self) { @go_to(:recite(Round.whole(@deck().precedence), [])) }
+pub fn App.recite(edit self) {
+  claim @screen is :recite(round, []) and round.asked.size == @deck().names.size
+
+  @go_to(:recite(Round.whole(@deck().precedence), []))
+}
 
 pub fn App.start_short_round(edit self) {
+  claim if @course().short_round() is some(chosen) {
+    @screen is :recite(round, []) and round == chosen
+  }
+
   if @course().short_round() is some(round) { @go_to(:recite(round, [])) }
 }
 
