@@ -1,7 +1,7 @@
 # Notes
 
 ## Open questions
-None.
+- Should the full name of an item that I've said be matched against the rest? With `Green -> Dark green`, a second "green" would be taken for Dark green, which rule 6 forbids. So it gets "You've already said Green.", and "dark" is needed.
 
 ## Rules that must always hold
 1. Any order that meets my requirements is accepted, and no other order is.
@@ -16,9 +16,14 @@ None.
 10. An item is weak exactly when I got it wrong in one of the last two counted attempts that asked for it.
 11. However the program is stopped, no grade that I've seen is lost without a warning.
 12. My list files are never written, and saved progress that couldn't be read is never overwritten.
+13. No item is entered twice in one attempt.
+14. Whatever would be taken as an entry if it were matched against the whole list is taken, and for the same item, at any point in an attempt.
 
 ## Other rules
 - An entry that's unknown, fits several items or was already said is refused, and isn't a mistake. Nor is an answer that's unknown or fits several items.
+- An entry is matched against the items that haven't been said in this attempt. One that was taken back, or is outside a short round, counts as not said. An answer is matched against the whole list.
+- If that doesn't pick one item, the refusal is the one that the whole list gives. So with Green said, "gren" gets "You've already said Green.", although it fits both Dark green and Light green.
+- A slip isn't forgiven if an item that was said has the typed words exactly. That too gets the whole list's refusal.
 - Case never tells items apart, so `mm -> Mm` is one item, and a circle.
 - A slip is forgiven only in a word of four or more letters with no digits. Words have to be typed in the name's order.
 - A sign, as in C#, A+, $5 or -5, counts as a word: it can be left out, but one that's typed has to be in the name. Other punctuation matters only in choosing among the items that fit, where one that has it as it was typed wins.
