@@ -21,11 +21,12 @@ pub spec fn have_distinct_keys(names: [Text]) -> Bool {
   }
 }
 
-// Takes the item whose whole name was typed, or else the one with the best `Fit`.
-pub fn find(names: [Text], typed: Str) -> Match {
+// Takes the item whose whole name was typed, or else the one with the best `Fit` of those that
+// weren't `said`. If there's no such one, the whole list gives the answer, which says why not.
+pub fn find(names: [Text], typed: Str, said: [Item] = []) -> Match {
   claim if result is :one(item) { item < names.size }
 
-  // A name that's typed in full is that item, however near the others are.
+  // A name that's typed in full is that item, however near the others are, and even if it was said.
   claim if have_distinct_keys(names) {
     every item, name in names {
       if key(name) == key(typed) { result is :one(found) and found == item }
@@ -39,6 +40,18 @@ pub fn find(names: [Text], typed: Str) -> Match {
   if typed_words.is_empty() { return :nothing }
   marked = unicode.words(typed_key).filter(word => word.chars.any(unicode.is_punctuation_or_symbol))
   fits = names.map(name => fit(key(name), typed_words, marked))
+  var rest = copy fits
+  for item in said { rest[item] = none }
+
+  // Words that a said item has exactly aren't a slip for another's.
+  allows_slips = not said.any(item => is_exact(fits[item]))
+  match best_of(rest) {
+    :one(item) if allows_slips or is_exact(fits[item]) => :one(item)
+    else => best_of(fits)
+  }
+}
+
+fn best_of(fits: [Fit?]) -> Match {
   best = fits.filter_map(each => each).min() else return :nothing
   if fits.count(each => each == best) == 1 and fits.find(best) is some(item) {
     :one(item)
@@ -51,6 +64,8 @@ pub fn find(names: [Text], typed: Str) -> Match {
 data Fit { has_typos: Bool, has_stray_marks: Bool, is_partial: Bool }
 
 Fit is Ordered
+
+fn is_exact(found: Fit?) -> Bool { found is some(Fit { has_typos: false, .. }) }
 
 // `marked` is the words that have punctuation or a symbol, just as they were typed.
 fn fit(name_key: Str, typed: [Text], marked: [Str]) -> Fit? {

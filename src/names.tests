@@ -160,6 +160,60 @@ test "part of a name, or one with slips, is taken for the only item that fits it
   }
 }
 
+test "a word that several items have is taken for the only one that wasn't said" {
+  expect find(steps, each("turn", "trun"), said: [1]) == :one(2)
+  expect find(steps, "the", said: [2, 0]) == :one(1)
+  expect find(["June", "July"], "Jule", said: [0]) == :one(1)
+}
+
+test "what picks none of the rest is matched against the whole list" {
+  expect find(steps, "alarm", said: [1]) == :one(1)
+  expect find(steps, each("turn", "the"), said: [0]) == :several
+  expect find(steps, "turn", said: [1, 2]) == :several
+  expect find(steps, "window", said: [1]) == :nothing
+  expect find(["Green", "Dark green", "Light green"], "gren", said: [0]) == :one(0)
+  expect find(["C# major", "C minor"], "c#", said: [0]) == :one(0)
+}
+
+test "a slip isn't forgiven if an item that was said has those words exactly" {
+  names: List<Text> = ["Grind the coffee", "Melt the toffee", "Pour the coffee"]
+  expect find(names[..2], "coffee", said: [0]) == :one(0)
+  expect find(names, "coffee", said: [0, 2]) == :several
+  expect find(names, "coffee", said: [0]) == :one(2)
+  expect find(names, each("melt coffee", "offee"), said: [0, 2]) == :one(1)
+}
+
+test "the full name of an item that was said isn't taken for one that's left" {
+  expect find(["Green", "Dark green"], each("green", " GREEN "), said: [0]) == :one(0)
+  expect find(["C", "C#"], "c", said: [0]) == :one(0)
+  expect find(["Green", "Dark green"], "gren", said: [0]) == :one(1)
+}
+
+// The rules in NOTES.md for an entry: it's matched against a list that has just the rest.
+fn find_entry_plainly(names: [Text], typed: Str, said: [Item]) -> Match {
+  in_whole = find_plainly(names, typed)
+  if said.any(item => names[item] == typed) { return in_whole }
+  rest = List.filled_by(names.size, item => Item(item)).filter(item => not said.has(item))
+  :one(at) = find_plainly(rest.map(item => names[item]), typed) else return in_whole
+  exact = names.map(name => can_give(plain_words(name), plain_words(typed), false))
+  if not exact[rest[at]] and said.any(item => exact[item]) { in_whole } else { :one(rest[at]) }
+}
+
+test "at any point in an attempt, an entry is matched against the rest" (seed: u64) {
+  var rng = random.new(seed)
+  start = rng.below(near_words.size)
+  names = near_names(edit rng, start)
+  var order = List.filled_by(names.size, item => Item(item))
+  rng.shuffle(edit order)
+  for _ in 0..20 {
+    (typed, said) = (near_name(edit rng, start), order[..rng.below(order.size)])
+    expect find(names, typed, said) == find_entry_plainly(names, typed, said)
+    if find(names, typed) is :one(item) and not said.has(item) {
+      expect find(names, typed, said) == :one(item)
+    }
+  }
+}
+
 test "a word with a symbol isn't taken for the same word without it" {
   expect find(["C", "C#/Db", "D"], "C#") == :one(1)
   expect find(["-10 degrees", "10"], "-10") == :one(0)
