@@ -79,7 +79,7 @@ pub fn App.start_short_round(edit self) {
 
 // Just the item that's named is added, and what's refused leaves the entries as they were.
 spec fn with_typed(round: Round, entries: [Item], all_names: [Text], typed: Str) -> [Item] {
-  match names.find(all_names, typed) {
+  match names.find(all_names, typed, entries) {
     :one(item) if round.asked.has(item) and not entries.has(item) and not typed.is_blank() =>
       entries + [item]
     else => entries
@@ -245,6 +245,11 @@ pub fn App.dismiss_verdict(edit self) {
   if edit @screen is :drill(questions) { questions.dismiss_verdict() }
 }
 
+// What to leave out of the matching. That's nothing for the answer to a question.
+fn App.said(self) -> [Item] {
+  if @screen is :recite(_, entries) { entries } else { [] }
+}
+
 // Returns the item that's typed. If there's text that doesn't name one, it sets the refusal.
 fn App.typed_item(edit self) -> Item? {
   // A name that's typed in full is never taken for another item, or refused.
@@ -252,7 +257,7 @@ fn App.typed_item(edit self) -> Item? {
     if names.key(name) == names.key(@typed) and not @typed.is_blank() { result == item }
   }
 
-  claim match names.find(@deck().names, @typed) {
+  claim match names.find(@deck().names, @typed, @said()) {
     :one(item) if not @typed.is_blank() => result == item and @refusal is none
     else => result is none and (@refusal is none) == @typed.is_blank()
   }
@@ -261,7 +266,7 @@ fn App.typed_item(edit self) -> Item? {
 
   @refusal = none
   if @typed.is_blank() { return none }
-  match names.find(@deck().names, @typed) {
+  match names.find(@deck().names, @typed, @said()) {
     :one(item) => return item
     :several => @refusal = :ambiguous
     :nothing => @refusal = :unknown

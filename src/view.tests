@@ -484,6 +484,81 @@ test "the warning that progress isn't saved is in sight on any screen" (
   }
 }
 
+const shop_steps: List<Text> = [
+  "Unlock the door",
+  "Switch on the lights",
+  "Count the till",
+  "Empty the till",
+  "Switch off the lights",
+  "Lock the door",
+]
+
+const fits_several = "That fits more than one item. Type more of its name."
+
+fn Player.saying(steps: [Text]) -> Player {
+  var player = Player.with_chain(steps, (100, 24))
+  player.press("\r")
+  player
+}
+
+test "a repeated word is taken for the only item that's left with it" {
+  var player = Player.saying(shop_steps)
+  expect player.press("unlock\ron\rcount\rtill\rligths\rdoor\r").contains("All in order!")
+}
+
+test "an entry that's taken back counts as not said" {
+  var player = Player.saying(shop_steps)
+  refused = player.press("door\r")
+  expect shows(refused, "item 1 of 6 {fits_several} > door")
+  expect player.press("{erase}unlock\rdoor\r").contains("2  Lock the door")
+  expect player.press("{up}{up}door\r") == refused
+}
+
+test "what fits only items that were said is refused as the whole list has it" {
+  var player = Player.saying(shop_steps)
+  expect shows(player.press("unlock\runlock\r"), "You've already said Unlock the door. > unlock")
+  screen = player.press("{erase}count\rempty\rtill\r")
+  expect shows(screen, "{fits_several} > till") and screen.contains("item 4 of 6")
+}
+
+test "Tab takes the only item that's left, and an answer is matched against the whole list" {
+  var player = Player.saying(shop_steps)
+  expect player.press("unlock\ron\rcount\rtill\t").contains("4 in order, 2 left out")
+  screen = player.press("{to_questions}lights\r")
+  expect screen.contains("What comes") and shows(screen, "{fits_several} > lights")
+}
+
+test "a word is refused while it fits several of the rest" {
+  var player = Player.saying(["White wine", "Red wine", "Port wine"])
+  expect shows(player.press("white\rwine\r"), "{fits_several} > wine")
+  expect player.press("{erase}red\rwine\r").contains("All in order!")
+}
+
+test "a word of an item that was said isn't taken as a slip for another's" {
+  var player = Player.saying(["Grind the coffee", "Melt the toffee", "Serve"])
+  expect shows(player.press("grind\rcoffee\r"), "You've already said Grind the coffee. > coffee")
+  expect player.press("{erase}tofee\r").contains("2  Melt the toffee")
+}
+
+test "the items outside a short round count as not said" {
+  var player = Player.saying([
+    "Open the door", "Lights", "Count the till", "Sweep", "Serve", "Empty the till", "Mop", "Alarm",
+    "Lock the door",
+  ])
+  player.press("open\rcount\rsweep\rserve\rempty\rmop\ralarm\rlock\r\t{escape}")
+  expect shows(player.press("w"), "item 1 of 7 They start the list. Then comes Alarm. >")
+  expect shows(player.press("door\r"), "{fits_several} > door")
+  expect shows(player.press("{erase}open\rdoor\r"), "That's outside this round. > door")
+  expect player.press("{erase}lights\rcount\rsweep\rserve\rtill\rmop\r").contains("All in order!")
+}
+
+test "a full name that's said again is refused, though it fits the only item that's left" {
+  var player = Player.saying(["Green", "Dark green"])
+  screen = player.press("green\rgreen" + each("\r", "\t"))
+  expect shows(screen, "You've already said Green. > green")
+  expect player.press("{erase}dark\r").contains("All in order!")
+}
+
 // The rest of these tests play drawn lists by their keys, read the screen as a user would, and
 // judge what it says by trying every order.
 
