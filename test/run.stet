@@ -99,6 +99,14 @@ fn say_stages_at_random() {
   play(list, order.map(item => steps[item]), script)
 }
 
+// No name is typed in full, and each gate's number fits two items until one of them is said.
+fn say_repeated_words() {
+  gates = List.filled_by(500, at => at + 1)
+  list = gates.map(gate => "Open gate {gate}") + gates.map(gate => "Shut gate {gate}")
+  entries = gates.map(gate => "open {gate}") + gates.map(gate => "gate {gate}")
+  play(list.join("\n-> "), entries, [("All in order!", "\x1b")])
+}
+
 // Follows `script` as `play` does, and at its end kills the program by dropping it.
 fn play_and_kill(folder: Path, file: Str, script: [(Text, Text)]) {
   child = start(folder, file)
@@ -134,5 +142,6 @@ fn come_back_to_weak_items() {
 fn main() {
   say_a_chain_backward()
   say_stages_at_random()
+  say_repeated_words()
   come_back_to_weak_items()
 }
