@@ -102,6 +102,16 @@ pub fn App.add_entry(edit self) {
     (@refusal is none) == (before.size < after.size or (old @typed).is_blank())
   }
 
+  // What the whole list would give as an entry is still that entry.
+  claim if old @screen is :recite(round, before) and not (old @typed).is_blank() {
+    if names.find(@deck().names, old @typed) returns whole {
+      if whole is :one(item) and round.asked.has(item) and not before.has(item) {
+        with_typed(round, before, @deck().names, old @typed) == before + [item]
+      }
+    }
+  }
+
+  proof names.said_only_settles_refusals(@deck().names, @typed, @said())
   item = @typed_item() else return
   :recite(round, entries) = edit @screen else return
   if not round.asked.has(item) {

@@ -33,15 +33,62 @@ pub fn find(names: [Text], typed: Str, said: [Item] = []) -> Match {
     }
   }
 
+  // Anything else goes by how well it fits.
+  claim if every name in names { key(name) != key(typed) } {
+    result == choose(fits_of(names, typed), said)
+  }
+
   typed_key = key(typed)
   if names.find_where(name => key(name) == typed_key) is some(item) { return :one(item) }
+  choose(fits_of(names, typed), said)
+}
 
+// Has none for a name that doesn't fit at all.
+fn fits_of(names: [Text], typed: Str) -> List<Fit?> {
+  claim result.size == names.size
+
+  typed_key = key(typed)
   typed_words = words(typed_key)
-  if typed_words.is_empty() { return :nothing }
+  if typed_words.is_empty() { return List.filled(names.size, none) }
   marked = unicode.words(typed_key).filter(word => word.chars.any(unicode.is_punctuation_or_symbol))
-  fits = names.map(name => fit(key(name), typed_words, marked))
+  names.map(name => fit(key(name), typed_words, marked))
+}
+
+// The item wasn't said, and fits better than every other that wasn't.
+spec fn is_best(fits: [Fit?], said: [Item], item: Int) -> Bool {
+  0 <= item < fits.size
+    and not said.has(item)
+    and fits[item] is some(own)
+    and every other in 0..fits.size {
+      if other != item and not said.has(other) and fits[other] is some(rival) { own < rival }
+    }
+}
+
+fn choose(fits: [Fit?], said: [Item]) -> Match {
+  claim if result is :one(item) { item < fits.size }
+
+  // The best of the rest is taken, unless it needs a slip where a said item doesn't.
+  claim every item in 0..fits.size {
+    (result is :one(found) and found == item and not said.has(item))
+      == (is_best(fits, said, item)
+        and (is_exact(fits[item]) or every other in said { not is_exact(fits[other]) }))
+  }
+
+  // Otherwise, and whenever it's an item that wasn't said, the whole list's answer stands.
+  claim result == best_of(fits) or (result is :one(item) and not said.has(item))
+  claim if said.is_empty() or (best_of(fits) is :one(item) and not said.has(item)) {
+    result == best_of(fits)
+  }
+
   var rest = copy fits
-  for item in said { rest[item] = none }
+  for at, item in said {
+    invariant rest.size == fits.size
+    invariant every other in 0..fits.size {
+      rest[other] == if said[..at].has(other) { none } else { fits[other] }
+    }
+
+    rest[item] = none
+  }
 
   // Words that a said item has exactly aren't a slip for another's.
   allows_slips = not said.any(item => is_exact(fits[item]))
@@ -51,7 +98,24 @@ pub fn find(names: [Text], typed: Str, said: [Item] = []) -> Match {
   }
 }
 
+// Leaving out what was said changes the answer only if the whole list's would be refused, and then
+// only to an item that wasn't said.
+pub proof fn said_only_settles_refusals(names: [Text], typed: Str, said: [Item]) {
+  claim if find(names, typed) returns whole and find(names, typed, said) returns entry {
+    if whole is :one(item) and not said.has(item) {
+      entry == whole
+    } else {
+      entry == whole or (entry is :one(item) and not said.has(item))
+    }
+  }
+}
+
 fn best_of(fits: [Fit?]) -> Match {
+  claim if result is :one(item) { is_best(fits, [], item) }
+  claim every item in 0..fits.size {
+    if is_best(fits, [], item) { result is :one(found) and found == item }
+  }
+
   best = fits.filter_map(each => each).min() else return :nothing
   if fits.count(each => each == best) == 1 and fits.find(best) is some(item) {
     :one(item)
