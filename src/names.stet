@@ -82,7 +82,6 @@ fn choose(fits: [Fit?], said: [Item]) -> Match {
 
   var rest = copy fits
   for at, item in said {
-    invariant rest.size == fits.size
     invariant every other in 0..fits.size {
       rest[other] == if said[..at].has(other) { none } else { fits[other] }
     }
