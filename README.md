@@ -15,7 +15,9 @@ A terminal trainer for lists whose order matters. You type the items from memory
     tmp/main                         # offers the planets, the rainbow and a shop
     tmp/main src/samples/shop.txt    # or name one or more lists of your own
 
-The last row always shows the keys. Pick a list and press Enter, or `s` to study it first. Type each item and Enter. A word or two will do if only one item has them, and a slip of one letter is forgiven. Up takes an entry back, Tab stops when you can't remember more, and Esc returns to the lists, where `q` quits.
+The last row always shows the keys. Pick a list and press Enter, or `s` to study it first. Type each item and Enter. Up takes an entry back, Tab stops when you can't remember more, and Esc returns to the lists, where `q` quits.
+
+A word or two will do if only one item that you haven't said yet has them. So once you've said Unlock the door, "door" is enough for Lock the door. A slip of one letter is forgiven, unless an item that you've said has those words exactly. A name that's typed in full is always that item, even if you've said it. An entry that you take back counts as not said, and so do the items outside a short round. Answers to questions are matched against the whole list.
 
 A question wants a neighbor that the list requires to be on that side. An item that merely can go there is refused, and isn't a miss. Tab shows a right answer.
 
@@ -70,7 +72,9 @@ The proofs begin once a file has been read into items and requirements, and end 
 - Each step of that circle is one of the list's requirements. (Checked.)
 
 **Names**
-- A name that's typed in full is taken for that item, however near the other names are. That case, spacing and invisible characters are ignored in this, and that symbols and accents aren't, is only tested.
+- A name that's typed in full is taken for that item, however near the other names are, and even if it was already said. That case, spacing and invisible characters are ignored in this, and that symbols and accents aren't, is only tested.
+- Anything else is matched to an item that you haven't said exactly when it fits that better than all the others that you haven't, and doesn't need a slip where a said item needs none. How well words fit a name, and what's a slip, are only tested.
+- Whatever would be taken as an entry if it were matched against the whole list is still taken, for the same item. Answers are matched against the whole list.
 - Enter adds just the item that what you typed was matched to, never one that was already said or is outside the round, and adds nothing if it's refused. The last entry brings a grade of exactly those entries, and so does stopping early. Taking one back removes just the last.
 
 **Grades** (all checked)
@@ -99,8 +103,9 @@ The proofs begin once a file has been read into items and requirements, and end 
 ## What's only tested
 
 - **Reading a file.** Drawn lists are written in the ways that the format allows, and have to read back with the same items and requirements, or with a circle that has the file's own names and line numbers. The way that arrows are drawn and invisible characters have to make no difference. Control characters have to be reported, and so does each likely slip, wherever it's put.
-- **Partial names and slips,** against a plain model, on names that are nearly the same. Signs and punctuation mustn't lead a word to the wrong item.
+- **Partial names and slips,** against a plain model, on names that are nearly the same, with any of them already said. Signs and punctuation mustn't lead a word to the wrong item.
+- **Which refusal you're shown,** by examples.
 - **Which circle is shown, and who is blamed in a tie,** against plain models.
 - **The screens.** Drawn games of five items are played by their keys. The counts, marks, notes and questions are read off the screen, and judged by trying every order. The prompt has to stay in sight on screens as small as 40 by 8, and a long list has to scroll to a row that's out of line.
 - **Saved progress.** Drawn attempts by two runs on a failing disk have to leave the weak items that their whole history gives. On a simulated machine, the program is killed, loses power and meets disk faults as it saves, and a grade that it showed with no warning has to be kept. Paths, edits and damaged files are tried by examples.
-- **The other keys, and starting and stopping,** mostly by examples. test/run.stet plays two lists of 1,000 items through the built program, and kills it between short rounds of a third.
+- **The other keys, and starting and stopping,** mostly by examples. test/run.stet plays three lists of 1,000 items through the built program, and kills it between short rounds of a fourth.
