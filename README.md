@@ -73,7 +73,7 @@ The proofs begin once a file has been read into items and requirements, and end 
 
 **Names**
 - A name that's typed in full is taken for that item, however near the other names are, and even if it was already said. That case, spacing and invisible characters are ignored in this, and that symbols and accents aren't, is only tested.
-- Anything else is matched to an item that you haven't said exactly when it fits that better than all the others that you haven't, and doesn't need a slip where a said item needs none. How well words fit a name, and what's a slip, are only tested.
+- Otherwise, an unsaid item is matched exactly when it fits better than every other unsaid one, and doesn't need a slip where a said item needs none. How well words fit a name, and what's a slip, are only tested.
 - Whatever would be taken as an entry if it were matched against the whole list is still taken, for the same item. Answers are matched against the whole list.
 - Enter adds just the item that what you typed was matched to, never one that was already said or is outside the round, and adds nothing if it's refused. The last entry brings a grade of exactly those entries, and so does stopping early. Taking one back removes just the last.
 
