@@ -65,17 +65,19 @@ If the requirements form a circle, the program shows it and exits with 1:
 
 ## What's proved
 
-The proofs begin once a file has been read into items and requirements, and end before anything is drawn. They're about calls that return, so they don't rule out a panic. Which key does what is only tested.
+The proofs begin once a file has been read into items and requirements, and end before anything is drawn. They're about calls that return, so they don't rule out a panic. Which key does what, and what the screen shows, are only tested.
+
+"Checked" means that the rule is checked on every call. A search proposes the answer, and a proved check confirms it or panics. That the searches always pass is only tested.
 
 **Lists**
 - A list is rejected for a circle exactly when no order can satisfy it.
 - Each step of that circle is one of the list's requirements. (Checked.)
 
 **Names**
-- A name that's typed in full is taken for that item, however near the other names are, and even if it was already said. That case, spacing and invisible characters are ignored in this, and that symbols and accents aren't, is only tested.
-- Otherwise, an unsaid item is matched exactly when it fits better than every other unsaid one, and doesn't need a slip where a said item needs none. How well words fit a name, and what's a slip, are only tested.
-- Whatever would be taken as an entry if it were matched against the whole list is still taken, for the same item. Answers are matched against the whole list.
-- Enter adds just the item that what you typed was matched to, never one that was already said or is outside the round, and adds nothing if it's refused. The last entry brings a grade of exactly those entries, and so does stopping early. Taking one back removes just the last.
+- A name that's typed in full is never taken for another item, however near the other names are, and is recognized even if you've already said it. That case, spacing and invisible characters are ignored in this, and that symbols and accents aren't, is only tested.
+- Any other entry is matched to an item that you haven't said exactly when it fits that one better than the rest of those. The exception is a fit that needs a slip, when an item that you've said fits without one. How well words fit a name, and what's a slip, are only tested.
+- Leaving out the items that you've said never loses or changes an entry that would be taken with them left in. Answers are matched against the whole list.
+- Enter adds just the item that what you typed was matched to, never one that was already said or is outside the round, and adds nothing if it's refused. The last entry brings a grade of exactly those entries, and so does stopping early, unless what's still typed is refused. Taking one back removes just the last.
 
 **Grades** (all checked)
 - An attempt is accepted exactly when it has every item and meets every requirement. A short round is accepted exactly when the whole list would be, with the entries in the stretch's place.
@@ -84,27 +86,26 @@ The proofs begin once a file has been read into items and requirements, and end 
 - The corrected order has every item that was asked for once, makes the whole list valid in their place, and leaves the entries that weren't blamed in the order that they were typed.
 
 **Weak items and short rounds**
-- An item is weak exactly when one of its last two recorded attempts went wrong. Recording a grade makes it the last attempt of each item that it asked for, and leaves the list's other items alone. That it's recorded in the right progress, and survives saving, loading and a second run, is only tested.
+- An item is weak exactly when one of its last two recorded attempts went wrong. Recording a grade makes it the last attempt of each item that it asked for, and leaves the list's other items alone. That each grade does get recorded, for the right list alone, is only tested. So is keeping it through saving, loading, an edit of the list and a second run.
 - Nothing but entering an item or stopping early changes a run's progress, and a grade with no entries changes and saves nothing.
-- Before any other grade is shown, a save has succeeded, or counting it has marked the list as not saved. What the save holds, and showing the warning, are only tested.
+- Before a grade with entries is shown, either a save has succeeded or its failure has been noted. That the save holds the grade, and that a failure brings the warning, are only tested.
 - There's a short round exactly when an item is weak. It's the stretch of the study order that's described above, and has the first weak item in it.
 
 **The animation**
-- It starts with the entries as they were typed, a row with no fault never steps out, and once it has settled the rows are in the corrected order. It can't keep moving forever: stepping out ends in the pause, and the walk ends with it settled.
+- It starts with the entries as they were typed, a row with no fault never steps out, and once it has settled the rows are in the corrected order. It can't keep moving forever: it pauses after the rows step out, and settles after they walk to their places.
 
 **Questions**
 - An answer is marked wrong exactly when no valid order has it in that place, right next to the items that the question names. Any other is marked right if every valid order has it on that side of each of them, and is refused if not. A question leaves the queue only when it's answered right.
-- Each question, or the answer that it shows, names an item that went wrong, and that answer is a right one.
+- Each question has a right answer ready for Tab, and the question or that answer names an item that went wrong. A small screen can cut off either.
 - For each item that went wrong, there's a question about what's just before it if anything must precede it, and about what's just after it if anything must follow. If it has to be between its two neighbors in the corrected order, that's asked too.
 - The questions are those for the grade that you were just shown. What's judged is the item that your answer was matched to, and an answer that's refused leaves the questions as they were.
-
-"Checked" means that the rule is checked on every call. A search proposes the circle, or the entries to blame along with evidence that no fewer will do, and a proved check confirms that or panics. That the searches always pass is only tested. The one for entries is tried on every way that up to six entries can clash, on drawn lists of up to 120 items with branches, and on three lists of 1,000.
 
 ## What's only tested
 
 - **Reading a file.** Drawn lists are written in the ways that the format allows, and have to read back with the same items and requirements, or with a circle that has the file's own names and line numbers. The way that arrows are drawn and invisible characters have to make no difference. Control characters have to be reported, and so does each likely slip, wherever it's put.
 - **Partial names and slips,** against a plain model, on names that are nearly the same, with any of them already said. Signs and punctuation mustn't lead a word to the wrong item.
 - **Which refusal you're shown,** by examples.
+- **The search for the entries to blame,** on every way that up to six entries can clash, on drawn lists of up to 120 items with branches, and on three lists of 1,000.
 - **Which circle is shown, and who is blamed in a tie,** against plain models.
 - **The screens.** Drawn games of five items are played by their keys. The counts, marks, notes and questions are read off the screen, and judged by trying every order. The prompt has to stay in sight on screens as small as 40 by 8, and a long list has to scroll to a row that's out of line.
 - **Saved progress.** Drawn attempts by two runs on a failing disk have to leave the weak items that their whole history gives. On a simulated machine, the program is killed, loses power and meets disk faults as it saves, and a grade that it showed with no warning has to be kept. Paths, edits and damaged files are tried by examples.
