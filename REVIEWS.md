@@ -40,3 +40,32 @@ These follow the written rules, but could hurt a user. I saw each one.
 - **A list with no arrows that the program knows teaches nothing, with no warning.** Wash, Rinse and Dry on three lines get "All in order!" when said backward. `Wash => Rinse => Dry` is one item, as it is with `⟶` or `➔`.
 - **Some lines of items vanish.** `#FF0000 -> #00FF00` is a comment, and `Title: Mr or Ms -> First name -> Surname` is the title. And `Rinse #cold` is an item of its own, apart from Rinse.
 - **Taking an item out for one attempt loses its progress.** Remove a weak item, finish an attempt and put it back, and it isn't weak. README.md says only that items keep their progress by name.
+
+## 2027-01-08, a second review, of 09ddd43
+
+I played the built program in a terminal, where the first review hadn't looked:
+- 60 random lists with 400 random keys, entries, pastes and resizes each, and a screen of 1 by 1. Scrolling, and a study note taller than the screen.
+- Names with hyphens, apostrophes, symbols and Roman numerals, and in other scripts. Files with bullets, numbered lines, quotes and other encodings.
+- SIGHUP, SIGTERM, SIGKILL and a closed terminal at a grade, 100 kills during a stream of grades, and eight runs grading at once. Progress that's the wrong JSON, a folder, dated in the future or mended during a run.
+- Chains of up to 2,000 items said backward. The longest is graded in 0.4 seconds, and skipping its animation takes 2.5.
+
+I found one bug, and no panic or lost progress. I didn't retry the three above, since the code hasn't changed.
+
+### Bugs
+
+**1. A name typed without its hyphen is taken for another item, or isn't recognized.**
+- Input: with `T-shirt -> Shirt -> Sweater -> Coat`, say "tshirt" and "shirt". Clear the prompt, say "sweater" and "coat", and press Tab. In the questions, answer "shirt", and then "tshirt" to "What comes just before Shirt?".
+- Right: "tshirt" is T-shirt, as it is with `T-shirt -> Coat`, or at worst is refused as fitting two items. It has T-shirt's letters exactly, and needs a slip to be Shirt. NOTES.md says that punctuation other than a sign "matters only in choosing among the items that fit".
+- Seen: "tshirt" is entered as Shirt, and "shirt" gets "You've already said Shirt." T-shirt is graded as left out, and becomes weak. The right answer to the question is marked wrong: "Not Shirt. This one will come back."
+- Against the same rule, "wifi" and "turn on wifi" get "That isn't on this list." for Turn on Wi-Fi. So do "xray" for Take an X-ray, and "dont stir" for Don't stir.
+
+### For the owner to decide
+
+These follow the written rules, but could hurt a user. I saw each one.
+- **The last verdict can give away the next answer.** In the planets, leave out Saturn and Neptune, and answer "jupiter" and "uranus". "What comes just after Saturn?" then appears with "Right: Uranus." below it.
+- **Numbering or punctuating the lines splits an item in two, with no warning.** With the lines `1. Wash -> Rinse` and `2. Rinse -> Dry`, saying "wash", "rinse" and "dry" and pressing Tab gets "3 in order, 1 left out". So does "dry", "wash" and "rinse". Bullets and a closing `;` split Rinse too.
+- **A wrong symbol is ignored.** With `Dial -> Press "#"`, "dial" and "press *" get "All in order!". With `Cut the 🔴 wire -> Test -> Cut the 🔵 wire`, so do "🔴 wire", "test" and "🔴 wire". With `T-10 check fuel -> Launch -> T+10 roll`, a second "T-10" enters T+10 roll.
+- **A wrong number is forgiven if it isn't in digits.** With `Louis XVI -> Louis XVIII -> Charles X`, saying "Louis XVII" in the middle gets "All in order!". Likewise 第二阶段 (stage two) is taken for 第一阶段 (stage one).
+- **A short round can't be known from the requirements if it cuts through an unordered group.** With `Open | Sweep | Mop | Dust | Wipe | Stock | Count | Polish | Water -> Prepare -> Cook` and Wipe weak, it says "They follow Sweep. Then comes Prepare." "open" can go there, but is refused as outside the round.
+- **Quotes protect a `#`, but not a `|` or an arrow.** `Run "ls | wc" -> Type "p->next"` loads as four items.
+- **Lists with no title can look the same in the menu.** At 80 columns, opening.txt and closing.txt, named by a long path, are both `Documents/training/front-of-house/daily-proced…`.
