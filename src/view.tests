@@ -559,6 +559,37 @@ test "a full name that's said again is refused, though it fits the only item tha
   expect player.press("{erase}dark\r").contains("All in order!")
 }
 
+const unknown = "That isn't on this list."
+
+// Leaves the prompt clear.
+fn Player.expect_refusal(edit self, typed: Str, refusal: Str) {
+  expect shows(@press("{typed}\r"), "{refusal} > {typed}")
+  @press(erase)
+}
+
+test "part of a number isn't taken for the whole" {
+  var player = Player.saying(["Add 2.5 ml", "Take 1,000 mg", "Add 1/2 cup", "Meet at 10:30"])
+  for typed in ["add 5 ml", "add 25 ml", "take 1 mg", "2 cup", "meet at 30"] {
+    player.expect_refusal(typed, unknown)
+  }
+
+  expect player.press("2.5\rtake mg\r1/2\r10:30\r").contains("All in order!")
+}
+
+test "a digit isn't forgiven as a slip" {
+  var player = Player.saying(["Open gate 1", "Sweep", "Open gate 2"])
+  player.press("gate 1\r")
+  for typed in ["gate1", "sweep1"] { player.expect_refusal(typed, unknown) }
+  expect player.press("swep\rgtae 2\r").contains("All in order!")
+}
+
+test "one Roman numeral isn't a slip for another" {
+  var player = Player.saying(["Louis XVI", "Louis XVIII", "Henry VIII"])
+  player.press("louis xvi\r")
+  for typed in ["louis xvii", "henry iii"] { player.expect_refusal(typed, unknown) }
+  expect player.press("luois xviii\rhenry\r").contains("All in order!")
+}
+
 // The rest of these tests play drawn lists by their keys, read the screen as a user would, and
 // judge what it says by trying every order.
 
