@@ -85,7 +85,9 @@ test "kings with nearly the same name are told apart" {
 // Makes every slip in turn, and sees if one of them gives the attempt.
 fn is_one_slip(word: Str, attempt: Str) -> Bool {
   (right, typed) = (word.char_list(), attempt.char_list())
-  if right.size < 4 or right.any(char => char.is_digit()) { return false }
+  both = right + typed
+  if right.size < 4 or both.any(char => char.is_digit()) { return false }
+  if both.all(char => "ivxl".contains("{char}")) { return false }
   for at in 0..=right.size {
     (head, tail) = (copy right[..at], copy right[at..])
     for char in typed {
@@ -100,14 +102,15 @@ fn is_one_slip(word: Str, attempt: Str) -> Bool {
   false
 }
 
-fn spellings(size: Size) -> List<Text> {
+fn spellings(letters: Str, size: Size) -> List<Text> {
   if size == 0 { return [""] }
-  spellings(size - 1).flat_map(start => ["a", "b", "é"].map(letter => start + letter))
+  spellings(letters, size - 1).flat_map(start => letters.chars.map(letter => "{start}{letter}"))
 }
 
 test "exactly the words that are one slip away are forgiven" {
-  attempts = spellings(each(2..7))
-  for word in spellings(3) + spellings(4) {
+  letters = each("abé", "ivc", "xl1")
+  attempts = spellings(letters, each(2..7))
+  for word in spellings(letters, 3) + spellings(letters, 4) {
     for attempt in attempts { expect is_typo(word, attempt) == is_one_slip(word, attempt) }
   }
 }
@@ -270,4 +273,34 @@ test "a word is never taken for an item that lacks its sign, or over the only on
 test "a word with a sign is found whatever punctuation is around it" {
   (open, close) = each(("(", ")"), ("", ","), ("“", "”"), ("x/", "/y"))
   for word in signed_words { expect find(["Type {open}{word}{close}"], word) == :one(0) }
+}
+
+// Each is a part of another, has another's digits or is within a slip of another.
+const numbers: List<Text> = [
+  "2", "5", "25", "2.5", "2,5", "2/5", "2:5", ".5", "2.5.2", "5.2", "2,500", "2500", "2501", "500",
+  "2.5ml", "5ml", "dose2", "dose5", "٢", "٢.٥", "XVII", "XVIII", "XLVII", "VIII", "III",
+]
+
+test "a number is taken only for an item that has that very number, and finds the only one" (
+  seed: u64,
+) {
+  var rng = random.new(seed), shuffled = copy numbers
+  rng.shuffle(edit shuffled)
+  groups = shuffled[..8].chunks(2).map(pair => pair.first_items(rng.between(1, 2)))
+  (gaps, endings) = ([" ", ", ", ": ", " / ", ";", "-", "'", "... "], ["", ".", ",", "!"])
+  names = groups.map(
+    group => "Dose {group.join(gaps[rng.below(gaps.size)])}{endings[rng.below(endings.size)]}"
+  )
+  said = List.filled_by(names.size, item => Item(item)).filter(_ => rng.chance(0.3))
+  for number in numbers {
+    expected: Match = if groups.find_where(group => group.has(number)) is some(item) {
+      :one(item)
+    } else {
+      :nothing
+    }
+
+    for typed in [number, "dose {number}", "dsoe {number}."] {
+      expect find(names, typed, said) == expected
+    }
+  }
 }
