@@ -18,6 +18,7 @@
 12. My list files are never written, and saved progress that couldn't be read is never overwritten.
 13. No item is entered twice in one attempt.
 14. Whatever would be taken as an entry if it were matched against the whole list is taken, and for the same item, at any point in an attempt.
+15. What I type with a number in digits is never taken for an item that lacks that very number.
 
 ## Other rules
 - An entry that's unknown, fits several items or was already said is refused, and isn't a mistake. Nor is an answer that's unknown or fits several items.
@@ -25,7 +26,8 @@
 - If that doesn't pick one item, the refusal is the one that the whole list gives. So with Green said, "gren" gets "You've already said Green.", although it fits both Dark green and Light green.
 - A slip isn't forgiven if an item that was said has the typed words exactly. That too gets the whole list's refusal.
 - Case never tells items apart, so `mm -> Mm` is one item, and a circle.
-- A slip is forgiven only in a word of four or more letters with no digits. Words have to be typed in the name's order.
+- A slip is forgiven only in a word of four or more letters. Words have to be typed in the name's order.
+- A point that starts a number is part of it, so .5 isn't 5. One that follows a word or another point isn't, as in No.5.
 - A sign, as in C#, A+, $5 or -5, counts as a word: it can be left out, but one that's typed has to be in the name. Other punctuation matters only in choosing among the items that fit, where one that has it as it was typed wins.
 - An attempt is graded as soon as its last item is entered.
 - If several sets of entries are equally small, as when two neighbors are swapped, the tie blames the item that came too early.

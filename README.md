@@ -19,6 +19,8 @@ The last row always shows the keys. Pick a list and press Enter, or `s` to study
 
 A word or two will do if only one item that you haven't said yet has them. So once you've said Unlock the door, "door" is enough for Lock the door. A slip of one letter is forgiven, unless an item that you've said has those words exactly. A name that's typed in full is always that item, even if you've said it. An entry that you take back counts as not said, and so do the items outside a short round. Answers to questions are matched against the whole list.
 
+Numbers have to be exact. Digits that are joined directly by `.`, `,`, `/` or `:` are one word, so type 2.5 or 10:30 as it's written, or leave it out. No slip is forgiven if your word or the name's has a digit, or if both have only the letters I, V, X and L.
+
 A question wants a neighbor that the list requires to be on that side. An item that merely can go there is refused, and isn't a miss. Tab shows a right answer.
 
 ## Weak items and short rounds

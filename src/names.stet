@@ -153,7 +153,8 @@ fn has_in_order(name: [Text], typed: [Text], is_same: fn(Str, Str) -> Bool) -> B
   found == typed.size
 }
 
-// A sign, as in C# or -5, counts as a word. Other marks only separate words.
+// A sign, as in C# or -5, counts as a word. Other marks only separate words, unless they're in a
+// number.
 fn words(text: Str) -> List<Text> {
   var spaced = ""
   chars = text.char_list()
@@ -162,7 +163,7 @@ fn words(text: Str) -> List<Text> {
     if sign(char, touches_one_word) is some(plain) {
       spaced.add(" {plain} ")
     } else {
-      spaced.push_char(if is_in_word(char) { char } else { ' ' })
+      spaced.push_char(if is_in_word(char) or is_mark_in_number(chars, at) { char } else { ' ' })
     }
   }
 
@@ -172,6 +173,15 @@ fn words(text: Str) -> List<Text> {
 fn is_in_word(char: Char?) -> Bool {
   char is some(found) and found != ' ' and not unicode.is_punctuation_or_symbol(found)
 }
+
+// As in 2.5, 1,000, 1/2, 10:30 or .5, but not No.5 or Wait...5.
+fn is_mark_in_number(chars: [Char], at: Size) -> Bool {
+  if chars[at] is not '.' | ',' | '/' | ':' or not is_digit(chars.get(at + 1)) { return false }
+  before = chars.get(at - 1)
+  is_digit(before) or (chars[at] == '.' and before != '.' and not is_in_word(before))
+}
+
+fn is_digit(char: Char?) -> Bool { char is some(found) and unicode.is_digit(found) }
 
 // The sign that a character stands for, as it's written on a keyboard if it can be. A dash that
 // joins two words, or stands alone, isn't one.
@@ -191,13 +201,22 @@ const min_letters_for_typo = 4
 // exact.
 fn is_typo(word: Str, attempt: Str) -> Bool {
   (right, typed) = (word.char_list(), attempt.char_list())
-  if right.size < min_letters_for_typo or right.any(char => unicode.is_digit(char)) { return false }
+  if right.size < min_letters_for_typo or could_be_another_number(word, attempt) { return false }
 
   start = shared_start(right, typed)
   end = shared_start(right[start..].reversed(), typed[start..].reversed())
   (missing, extra) = (right[start..right.size - end], typed[start..typed.size - end])
   (missing.size <= 1 and extra.size <= 1) or (missing.size == 2 and missing.reversed() == extra)
 }
+
+fn could_be_another_number(word: Str, attempt: Str) -> Bool {
+  word.chars.any(unicode.is_digit)
+    or attempt.chars.any(unicode.is_digit)
+    or (is_roman_numeral(word) and is_roman_numeral(attempt))
+}
+
+// With C, D and M, words such as "mild" and "civil" would be numerals too.
+fn is_roman_numeral(word: Str) -> Bool { word.chars.all(char => char is 'i' | 'v' | 'x' | 'l') }
 
 fn shared_start(a: [Char], b: [Char]) -> Size {
   var size: Size = 0
