@@ -60,6 +60,15 @@ test "a list with a circle is rejected, and the circle is shown" {
   expect Stderr.bytes.contains("╭─> Egg")
 }
 
+test "a list that puts nothing in order is rejected" {
+  run_as_written()
+  give_file(each("Wash\nRinse\nDry", "Wash => Rinse => Dry", "A <- B", "A | B"))
+  Stdin.after(1s, "q")
+  expect main() == 1 and Stdout.out.is_empty()
+  expect Stderr.bytes
+    == "say-them: list.txt: nothing in it is put in order, so write A -> B to put A before B\n"
+}
+
 test "a missing file is reported" {
   run_as_written()
   Env.arguments = ["lost.txt"]
