@@ -9,6 +9,8 @@ pub type Deck {
   pub readonly precedence: Precedence,
 } where 0 < names.size == precedence.size
   claim have_distinct_keys(@names)
+  // Some order is wrong, so there's something to learn.
+  claim any stated in @precedence.stated { @precedence.must_precede(stated.first, stated.second) }
 
 // `line` is the one that says that this item comes before the next in the circle.
 pub data Link { name: Text, line: Int }
