@@ -55,6 +55,8 @@ A likely slip is rejected: the program names the file and its first bad line, an
 - A line can't start with `#` directly followed by a digit, 0 to 9, so a comment needs a space there, as in `# 1`. Every other line that starts with `#` is a comment.
 - Only one line can start with `title:`, in any case. A second is reported along with the first one's line.
 
+A file that has items but no requirements is rejected too, if nothing else is wrong with it, since every order would be right.
+
 If the requirements form a circle, the program shows it and exits with 1:
 
     say-them: hens.txt: its requirements form a circle, so no order can meet them
@@ -74,6 +76,7 @@ The proofs begin once a file has been read into items and requirements, and end 
 **Lists**
 - A list is rejected for a circle exactly when no order can satisfy it.
 - Each step of that circle is one of the list's requirements. (Checked.)
+- Every list that's accepted puts some item before another.
 
 **Names**
 - A name that's typed in full is never taken for another item, however near the other names are, and is recognized even if you've already said it. That case, spacing and invisible characters are ignored in this, and that symbols and accents aren't, is only tested.

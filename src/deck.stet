@@ -17,6 +17,7 @@ pub data Link { name: Text, line: Int }
 
 pub type Problem =
   | no_items
+  | no_requirements
   | missing_item(line: Int)
   | control_char(line: Int, char: Char)
   | lone_hash(line: Int)
@@ -27,6 +28,7 @@ pub type Problem =
 pub fn Problem.explain(self) -> Text {
   match self {
     :no_items => "it has no items"
+    :no_requirements => "nothing in it is put in order, so write A -> B to put A before B"
     :missing_item(line) => "line {line}: each -> and | needs an item on both sides"
     :control_char(line, char) =>
       "line {line}: it has a control character, U+{Int(char).hex(4).upper_ascii()}"
@@ -83,6 +85,7 @@ pub fn parse(text: Str, default_title: Str) -> Deck {
   }
 
   if draft.names.is_empty() { fail Problem.no_items }
+  if draft.lines.is_empty() { fail Problem.no_requirements }
   precedence = Precedence.new(draft.names.size, draft.lines.keys()) catch circle {
     fail Problem.circle(draft.links(circle))
   }

@@ -39,6 +39,13 @@ test "an item needs no requirement" {
   expect parse("a -> b\nRinse, then dry", "").names == ["a", "b", "Rinse, then dry"]
 }
 
+test "a list needs one requirement, and any other problem is reported first" {
+  expect parse("Wash -> Rinse\nHum", "").names.size == 3
+  expect parse("title: A -> B\n# A -> B\nA | B", "") fails :no_requirements
+  expect parse("Wash # cold", "") fails :lone_hash(1)
+  expect parse("Wash\nRinse |", "") fails :missing_item(2)
+}
+
 test "a name keeps its first spelling, whatever its case and spacing later" {
   expect stated("a -> Deep  Red\ndeep\tred -> b") == "a<Deep Red Deep Red<b"
 }
@@ -61,8 +68,8 @@ test "an invisible character isn't an item, but flags that differ only in their 
 }
 
 test "the title is optional" {
-  expect parse("Title: Tea: a guide\na", "tea.txt").title == "Tea: a guide"
-  expect parse(each("a", "title:\na", "title:\u{a0}\na"), "tea.txt").title == "tea.txt"
+  expect parse("Title: Tea: a guide\na -> b", "tea.txt").title == "Tea: a guide"
+  expect parse(each("", "title:\n", "title:\u{a0}\n") + "a -> b", "tea.txt").title == "tea.txt"
 }
 
 test "a second title is rejected, with the line of the first" {
@@ -211,11 +218,12 @@ fn written(seed: u64) -> Writer {
   var rng = random.new(seed), order = List.filled_by(spellings.size, row => Item(row))
   rng.shuffle(edit order)
   var writer = Writer { rng: random.new(rng.next()) }
+  has_arrows = rng.chance(0.95)
   for _ in 0..rng.between(1, 5) {
     var rows = order.filter(row => row == order[0] or rng.chance(0.5)), groups = List<List<Item>>()
     if rng.chance(0.2) { rng.shuffle(edit rows) }
     for row in rows {
-      if groups.is_empty() or rng.chance(0.7) { groups.push([]) }
+      if groups.is_empty() or (has_arrows and rng.chance(0.7)) { groups.push([]) }
       groups[groups.size - 1].push(row)
     }
 
@@ -236,6 +244,8 @@ fn Writer.has_circle(self) -> Bool {
   any row in 0..spellings.size { leads[row][row] }
 }
 
+fn Writer.is_rejected(self) -> Bool { @statements.is_empty() or @has_circle() }
+
 fn Writer.first_line_saying(self, first: Str, second: Str) -> Int? {
   @statements.first_where(
     each => @shown[each.first] == first and @shown[each.second] == second
@@ -246,6 +256,11 @@ test "a file's items and requirements are those that it states, or its circle is
   seed: u64,
 ) {
   var writer = written(seed)
+  if writer.statements.is_empty() {
+    expect parse(writer.text(), "") fails :no_requirements
+    return
+  }
+
   deck = parse(writer.text(), "") catch :circle(links) {
     expect writer.has_circle()
     expect 0 < links.size == Set.of(links.map(link => link.name)).size
@@ -315,7 +330,7 @@ test "a line that starts with # is reported if a digit comes next, and else chan
       expect complaint(writer.text()).starts_with("line {at + 1}: a line of items can't start")
     } else {
       expect complaint(writer.text()) == complaint(original)
-      expect writer.has_circle() or stated(writer.text()) == stated(original)
+      expect writer.is_rejected() or stated(writer.text()) == stated(original)
     }
   }
 }
@@ -355,7 +370,7 @@ test "characters that can't be seen don't change what a file says" (seed: u64) {
   }
 
   expect complaint(pasted).replace(extra, "").words().list() == complaint(original).words().list()
-  if writer.has_circle() { return }
+  if writer.is_rejected() { return }
   (deck, meant) = (parse(pasted, ""), parse(original, ""))
   expect deck.names.size == meant.names.size and deck.precedence.stated == meant.precedence.stated
   for item, name in meant.names { expect names.find(deck.names, name) == :one(item) }

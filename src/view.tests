@@ -599,6 +599,12 @@ fn tree_named(name: Str) -> Item {
   trees.find_where(tree => tree == name) else panic("{name} is a tree")
 }
 
+// A list with no requirements is rejected, so it's drawn again.
+fn playable_puzzle(seed: u64) -> Puzzle {
+  puzzle = Puzzle(seed)
+  if puzzle.precedence.stated.is_empty() { playable_puzzle(seed +% 1) } else { puzzle }
+}
+
 // Loads the puzzle's list from its text, after another list, and selects it.
 fn Player.with_list(puzzle: Puzzle) -> Player {
   lines = puzzle.precedence.stated.map(each => "{trees[each.first]} -> {trees[each.second]}")
@@ -651,7 +657,7 @@ fn shown_rows(screen: Str) -> List<ShownRow> {
 }
 
 test "the review's counts, marks and notes are true of what was typed" (seed: u64) {
-  puzzle = Puzzle(seed)
+  puzzle = playable_puzzle(seed)
   (entries, orders) = (puzzle.entries, valid_orders(puzzle.precedence.stated))
   var player = Player.with_list(puzzle)
   player.say(entries)
@@ -734,7 +740,7 @@ fn is_right(orders: [List<Item>], question: [Item?], answer: Item) -> Bool {
 test "the questions on the screen are about the marked rows, and are marked as they read" (
   seed: u64,
 ) {
-  puzzle = Puzzle(seed)
+  puzzle = playable_puzzle(seed)
   orders = valid_orders(puzzle.precedence.stated)
   var player = Player.with_list(puzzle), rng = random.new(seed)
   marked =
@@ -812,7 +818,7 @@ fn is_true_as_worded(order: [Item], words: [Str], answer: Item) -> Bool {
 }
 
 test "a question marks wrong just the answers that its words rule out" (seed: u64) {
-  puzzle = Puzzle(seed)
+  puzzle = playable_puzzle(seed)
   orders = valid_orders(puzzle.precedence.stated)
   var player = Player.with_list(puzzle)
   player.press("\r\t{to_questions}")
@@ -830,7 +836,7 @@ test "a question marks wrong just the answers that its words rule out" (seed: u6
 }
 
 test "the order to study is a valid one, and is called the only one just when it is" (seed: u64) {
-  puzzle = Puzzle(seed)
+  puzzle = playable_puzzle(seed)
   orders = valid_orders(puzzle.precedence.stated)
   var player = Player.with_list(puzzle)
   lines = panel_lines(player.press("s"))
