@@ -117,14 +117,39 @@ test "items keep their progress through an edit, and a copy has none" with scena
   })
 }
 
-test "a removed item is forgotten at the next grade that counts, and no sooner" with scenarios {
+const with_rinse = "Wash -> Rinse -> Dry"
+const without_rinse = "Wash -> Dry"
+
+fn open_edited(list: Str) -> HostProcess {
+  write_file("wash.txt", list)
+  open("wash.txt")
+}
+
+fn play_edited(list: Str, keys: Str) {
+  run = open_edited(list)
+  press(run, keys)
+  quit(run)
+}
+
+test "a removed item isn't counted or asked, and has its progress when it's back" with scenarios {
   with_machine(() => {
-    slip_twice()
-    write_file("year.txt", year_list.replace(" -> September", ""))
-    is_counted = each(true, false)
-    press(open(), if is_counted { year_without("September") } else { "\r\t" })
-    write_file("year.txt", year_list)
-    expect weak_names(open()).has("September") == not is_counted
+    play_edited(with_rinse, "\rrinse\rwash\rdry\r")
+    run = open_edited(without_rinse)
+    expect screen(run).contains("2 items, 1 requirement") and not screen(run).contains("weak")
+    for _ in 0..2 { expect press(run, "\rwash\rdry\r").contains("All in order!") }
+    quit(run)
+    expect screen(open_edited(with_rinse)).contains("3 items, 1 weak")
+  })
+}
+
+test "a run that was opened while an item was out doesn't erase its progress" with scenarios {
+  with_machine(() => {
+    play_edited(with_rinse, "\rwash\rrinse\rdry\r")
+    left_open = open_edited(without_rinse)
+    play_edited(with_rinse, "\rrinse\rwash\rdry\r")
+    expect press(left_open, "\rwash\rdry\r").contains("All in order!")
+    run = open("wash.txt")
+    expect screen(run).contains("3 items, 1 weak") and weak_names(run) == ["Rinse"]
   })
 }
 
