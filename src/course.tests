@@ -7,8 +7,8 @@ import ./year { months }
 
 with Fs, Disk, FileInfo, FileControl = FakeDisk.new()
 
-fn open_year() -> Course {
-  Course.open(deck.parse(months.join(" -> "), ""), Slot { folder: "state", list: "year" })
+fn open_year(listed: [Text] = months) -> Course {
+  Course.open(deck.parse(listed.join(" -> "), ""), Slot { folder: "state", list: "year" })
 }
 
 // The rule, worked out from every attempt that there has been.
@@ -64,6 +64,43 @@ test "a run's weak items follow the rule at each grade, whether it's saved or no
     history.push(grade)
     expect course.weak == weak_after(history)
     if course.is_saved { expect open_year().weak == course.weak }
+  }
+}
+
+// Opens an edit of the list, which has some of the first nine months, in any order.
+fn open_edited(edit rng: random.Rng) -> Course {
+  var listed = copy months[..9]
+  rng.shuffle(edit listed)
+  open_year(listed.first_items(rng.between(2, 9)))
+}
+
+test "an item's last two attempts decide if it's weak, whatever edits and runs came between" (
+  seed: u64,
+) {
+  run_as_written()  // It makes its own faults.
+  var rng = random.new(seed), runs = List.filled_by(3, _ => open_edited(edit rng))
+  var went_wrong = Map.of(months, month => (month, List<Bool>()))
+  for _ in 0..20 {
+    _ = tasks.sleep(1s)
+    edit run = runs[rng.below(runs.size)]
+    if run.is_saved and rng.chance(0.4) { run = open_edited(edit rng) }
+    if rng.chance(0.3) { continue }
+    grade = drawn_attempt(edit rng, run)
+    Fs.failing_changes = if rng.chance(0.8) { [] } else { [rng.below(10)] }
+    run.count(grade)
+    if grade.entries.is_empty() { continue }
+    for item in grade.round.asked {
+      went_wrong[run.deck.names[item]].push(grade.troublesome().has(item))
+    }
+
+    // While a run shows the warning, the others can't know all of its grades.
+    graded = copy run
+    if runs.any(each => not each.is_saved) { continue }
+    for course in [graded, open_year()] {
+      for item, name in course.deck.names {
+        expect course.weak.has(item) == went_wrong[name].last_items(2).has(true)
+      }
+    }
   }
 }
 
