@@ -13,7 +13,7 @@
 7. Every question has a right answer, and Tab shows one, so I can always finish a drill.
 8. However I draw my arrows, in the ways allowed, I get the same items and requirements.
 9. A short round accepts exactly those orders that would make the whole list valid if put in the stretch's place, and never blames more entries than have to move.
-10. An item is weak exactly when I got it wrong in one of the last two counted attempts that asked for it.
+10. An item is weak exactly when I got it wrong in one of the last two counted attempts that asked for it, whatever edits and other runs came between.
 11. However the program is stopped, no grade that I've seen is lost without a warning.
 12. My list files are never written, and saved progress that couldn't be read is never overwritten.
 13. No item is entered twice in one attempt.
@@ -43,7 +43,7 @@
 - Next to a `#`, any kind of space counts as one, such as a no-break space, and invisible characters are ignored.
 - A `title:` line with no text still counts as the file's one title line.
 - A file is rejected if it has no items, or a control character other than a tab within a line. Lines end in LF or CR LF. If any file is rejected, the program doesn't start.
-- An attempt with no entries isn't counted, so it doesn't save anything or forget a removed item either.
+- An attempt with no entries isn't counted, so it doesn't save anything.
 - The study screen doesn't offer `w`, since its Enter isn't another try.
 - A short round of a whole list says both that it starts the list and that it ends it. A round's rows are numbered from 1.
 - A file is known by its absolute path, with symbolic links followed. So one that's moved or renamed is another list, as is a hard link. A list with no such path, such as a pipe, isn't saved, and gets the warning.
@@ -52,4 +52,4 @@
 - Nothing is written before a grade, so a place that can be read but not written brings the warning at the first grade.
 - Each counted grade tries to save again. If that works, the run's unsaved grades of that list are saved too, each once and by the time that it was given, and the warning goes.
 - A grade waits up to 5 seconds for another run that's saving the same list, and then appears with the warning.
-- A run forgets only the removed items that had progress when it started. So one that was opened before an edit doesn't lose the progress of an item that the edit added.
+- A run sees another's grades of a list when it starts, and each time that it saves a grade of that list.

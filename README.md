@@ -33,7 +33,7 @@ If a list has weak items, `w` starts a short round, from the menu or wherever En
 
 It's saved before each grade appears, in `$XDG_STATE_HOME/say-them`, or else in `~/.local/state/say-them`. **To start afresh, delete that folder.** Each list has one JSON file there, which begins with the list's path or the sample's name, so you can also delete just one. Your list files are never written.
 
-A file keeps its progress however you write its path, but not if you move or copy it. When you edit it, items keep their progress by name. Two runs can be open at once.
+A file keeps its progress however you write its path, but not if you move or copy it. When you edit it, items keep their progress by name. One that you take out isn't counted or asked, and has its progress again when you put it back. Two runs can be open at once.
 
 If a list's progress is damaged, or can't be read or written, the menu and the grade say that progress isn't being saved, and weak items last for that run. A file that couldn't be read is left as it is, until you mend or delete it. Each counted grade tries again, and if that works, the run's earlier grades of that list are saved too.
 
@@ -113,5 +113,5 @@ The proofs begin once a file has been read into items and requirements, and end 
 - **The search for the entries to blame,** on every way that up to six entries can clash, on drawn lists of up to 120 items with branches, and on three lists of 1,000.
 - **Which circle is shown, and who is blamed in a tie,** against plain models.
 - **The screens.** Drawn games of five items are played by their keys. The counts, marks, notes and questions are read off the screen, and judged by trying every order. The prompt has to stay in sight on screens as small as 40 by 8, and a long list has to scroll to a row that's out of line.
-- **Saved progress.** Drawn attempts by two runs on a failing disk have to leave the weak items that their whole history gives. On a simulated machine, the program is killed, loses power and meets disk faults as it saves, and a grade that it showed with no warning has to be kept. Paths, edits and damaged files are tried by examples.
+- **Saved progress.** Drawn attempts by up to three runs on a failing disk, with the list edited between them, have to leave the weak items that their whole history gives. On a simulated machine, the program is killed, loses power and meets disk faults as it saves, and a grade that it showed with no warning has to be kept. Paths and damaged files are tried by examples.
 - **The other keys, and starting and stopping,** mostly by examples. test/run.stet plays three lists of 1,000 items through the built program, and kills it between short rounds of a fourth.

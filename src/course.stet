@@ -7,8 +7,7 @@ import ./progress { Progress }
 import ./round { Round, is_round_of }
 import ./store { Slot }
 
-// `weak` is kept so that drawing a screen doesn't have to work out every name's key. `removed` is
-// found at the start, since a key that's saved later may be from a newer version of the file.
+// `weak` is kept so that drawing a screen doesn't have to work out every name's key.
 pub type Course {
   pub readonly deck: Frozen<Deck>,
   pub readonly progress: Progress,
@@ -16,7 +15,6 @@ pub type Course {
   pub readonly is_saved: Bool,
   slot: Slot,
   unsaved: Progress,
-  removed: Set<Text>,
 }
   claim are_the_weak(@weak, @deck.names, @progress)
 
@@ -27,8 +25,8 @@ spec fn are_the_weak(items: Set<Item>, all_names: [Text], progress: Progress) ->
 
 pub fn Course.open(take deck: Deck, take slot: Slot) -> Course {
   (progress, is_saved) = (slot.load(), true) catch _ { (Progress(), false) }
-  (weak, removed) = (weak_items(deck, progress), progress.removed_from(deck))
-  Course { deck: Frozen.of(deck), progress, weak, is_saved, slot, unsaved: Progress(), removed }
+  weak = weak_items(deck, progress)
+  Course { deck: Frozen.of(deck), progress, weak, is_saved, slot, unsaved: Progress() }
 }
 
 pub fn Course.is_same_list(self, other: Course) -> Bool {
@@ -71,7 +69,6 @@ pub fn Course.count(edit self, grade: Grade) {
   if grade.entries.is_empty() { return }
   time = @progress.next_time(Clock.now())
   updated: Progress? = @slot.update((edit saved) => {
-    saved.forget(@removed)
     saved.merge(@unsaved)
     saved.count(@deck.value, grade, time)
   }) catch _ {
@@ -82,7 +79,6 @@ pub fn Course.count(edit self, grade: Grade) {
   if updated is some(saved) {
     @progress = saved
     @unsaved = Progress()
-    @removed.clear()
   } else {
     @progress.count(@deck.value, grade, time)
     @unsaved.count(@deck.value, grade, time)

@@ -9,8 +9,8 @@ const remembered = 2
 // How an item went in one attempt that asked for it. `time` is for saving it late.
 pub data Outcome { time: Moment, was_in_order: Bool }
 
-// Items go by the keys of their names, which outlast an edit of the list. Outcomes are oldest
-// first.
+// Items go by the keys of their names, which outlast an edit of the list. A key is never dropped,
+// since its item may be put back, or be on another run's list. Outcomes are oldest first.
 pub data Progress { by_key: Map<Text, List<Outcome>> }
 
 pub fn Progress.new() -> Progress { Progress { by_key: Map() } }
@@ -87,14 +87,6 @@ pub fn Progress.merge(edit self, late: Progress) {
     @by_key[key] = merged.last_items(remembered)
   }
 }
-
-// The keys of the items that are no longer on the list.
-pub fn Progress.removed_from(self, deck: Deck) -> Set<Text> {
-  if @by_key.is_empty() { return Set() }
-  Set.of(@by_key.keys()).difference(Set.of(deck.names.map(name => names.key(name))))
-}
-
-pub fn Progress.forget(edit self, keys: Set<Text>) { @by_key.retain((key, _) => not keys.has(key)) }
 
 fn Progress.add(edit self, key: Str, outcome: Outcome) {
   claim is_counted((old self).outcomes(key), @outcomes(key), true, outcome.was_in_order)
