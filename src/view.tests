@@ -590,6 +590,43 @@ test "one Roman numeral isn't a slip for another" {
   expect player.press("luois xviii\rhenry\r").contains("All in order!")
 }
 
+test "a name without its hyphen is that item, as an entry and as an answer" {
+  var player = Player.saying(["T-shirt", "Shirt", "Sweater", "Coat"])
+  expect player.press("tshirt\rshirt\rsweater\rcoat\r").contains("All in order!")
+  expect player.press("\rshirt\rsweater\rcoat\r\t{to_questions}").contains("just after T-shirt?")
+  screen = player.press("shirt\r")
+  expect screen.contains("Right: Shirt.") and screen.contains("just before Shirt?")
+  expect player.press("tshirt\r").contains("Right: T-shirt.")
+}
+
+test "a hyphen or an apostrophe can be left out, and a word's parts still match" {
+  var player = Player.saying(["Turn on Wi-Fi", "Take an X-ray", "Don’t stir"])
+  expect player.press(each("wifi\rxray\rdont stir\r", "wi fi\rray\rdon't\r"))
+    .contains("All in order!")
+}
+
+test "a name that's said again with other punctuation is refused" {
+  (list, first, second, name) = each(
+    ("Wash hands. -> Glove up. -> Wash and dry hands.", "wash hands", "wash hands", "Wash hands."),
+    ("St. John -> St. John the Baptist", "st john", "st john", "St. John"),
+    ("Don’t stir -> Don’t stir again", "don't stir", "don't stir", "Don’t stir"),
+    ("Green -> Dark green", "green", "green.", "Green"),
+    ("Resign -> Re-sign", "resign", "resign", "Resign"),
+  )
+  var player = Player.saying([list])
+  player.press("{first}\r")
+  player.expect_refusal(second, "You've already said {name}.")
+}
+
+test "part of a said name, or one that another has whole, is still taken for what's left" {
+  (list, keys) = each(
+    ("Wash hands. -> Glove up. -> Wash and dry hands.", "wash hands\rglove\rhands\r"),
+    ("Stop! -> Stop. -> Go", "stop!\rstop\rgo\r"),
+  )
+  var player = Player.saying([list])
+  expect player.press(keys).contains("All in order!")
+}
+
 // The rest of these tests play drawn lists by their keys, read the screen as a user would, and
 // judge what it says by trying every order.
 
