@@ -43,10 +43,11 @@ test "a name typed in full finds that item" (names: List<Text>) {
   }
 }
 
-// Most of these are within a slip of another, or differ from it only in symbols.
+// Most of these are within a slip of another, or differ from it only in punctuation or symbols.
 const near_words: List<Text> = [
   "Henry", "Henri", "VII", "VIII", "XVII", "XVIII", "form", "from", "for", "1066", "1067", "cafe",
-  "café", "C", "C++", "C#",
+  "café", "C", "C++", "C#", "T-shirt", "shirt", "tshirt", "skirt.", "shirt!", "re-sign", "resign,",
+  "sign", "design", "co-re-sign", "coresign", "we're", "we’re", "were", "we",
 ]
 
 // One to three words, all from one short stretch of `near_words`.
@@ -128,18 +129,19 @@ fn can_give(name: [Text], typed: [Text], allows_slips: Bool) -> Bool {
 fn find_plainly(names: [Text], typed: Str) -> Match {
   if names.find_where(name => name == typed) is some(item) { return :one(item) }
   typed_words = plain_words(typed)
+  marked = typed.words().filter(word => word.chars.any(char => "+#-'’.,!".contains("{char}")))
+  is_whole = names.map(name => is_plainly_whole(name, typed))
   for step in 0..8 {
     (allows_slips, needs_marks, needs_all) = (step >= 4, step % 4 < 2, step % 2 == 0)
     var found = List<Item>()
     for item, name in names {
-      name_words = plain_words(name)
-      if needs_all and name_words.size != typed_words.size { continue }
-      if needs_marks
-          and ["C++", "C#"].any(word => typed.contains(word) and not name.contains(word)) {
-        continue
+      if is_whole.has(true) and not is_whole[item] { continue }
+      if needs_marks and marked.any(word => not name.contains(word)) { continue }
+      ways = readings(name).filter(way => not needs_all or way.size == typed_words.size)
+      if ways.any(way => can_give(way, typed_words, allows_slips))
+          or (is_whole[item] and allows_slips) {
+        found.push(item)
       }
-
-      if can_give(name_words, typed_words, allows_slips) { found.push(item) }
     }
 
     if found is [item] { return :one(item) }
@@ -149,8 +151,27 @@ fn find_plainly(names: [Text], typed: Str) -> Match {
   :nothing
 }
 
+fn replace_marks(name: Str, by_text: Str) -> Text {
+  unicode.split_where(name, char => "-'’.,!".contains("{char}")).join(by_text).lower_ascii()
+}
+
 fn plain_words(name: Str) -> List<Text> {
-  name.replace("+", " +").replace("#", " #").words().map(word => word.lower_ascii())
+  replace_marks(name, " ").replace("+", " +").replace("#", " #").words().map(word => "{word}")
+}
+
+// The name's words, for each choice of the hyphens and apostrophes to leave out.
+fn readings(name: Str) -> List<List<Text>> {
+  parts = unicode.split_where(name, char => char is '-' | '\'' | '’')
+  var ways: List<Text> = [parts[0]]
+  for part in parts[1..] {
+    ways = ways.map(way => way + part) + ways.map(way => "{way} {part}")
+  }
+
+  ways.map(way => plain_words(way))
+}
+
+fn is_plainly_whole(name: Str, typed: Str) -> Bool {
+  replace_marks(name, "") == replace_marks(typed, "") or readings(name).has(plain_words(typed))
 }
 
 test "part of a name, or one with slips, is taken for the only item that fits it best" (seed: u64) {
@@ -198,7 +219,9 @@ fn find_entry_plainly(names: [Text], typed: Str, said: [Item]) -> Match {
   if said.any(item => names[item] == typed) { return in_whole }
   rest = List.filled_by(names.size, item => Item(item)).filter(item => not said.has(item))
   :one(at) = find_plainly(rest.map(item => names[item]), typed) else return in_whole
-  exact = names.map(name => can_give(plain_words(name), plain_words(typed), false))
+  is_whole = names.map(name => is_plainly_whole(name, typed))
+  if is_whole.has(true) and not is_whole[rest[at]] { return in_whole }
+  exact = names.map(name => readings(name).any(way => can_give(way, plain_words(typed), false)))
   if not exact[rest[at]] and said.any(item => exact[item]) { in_whole } else { :one(rest[at]) }
 }
 
@@ -302,5 +325,38 @@ test "a number is taken only for an item that has that very number, and finds th
     for typed in [number, "dose {number}", "dsoe {number}."] {
       expect find(names, typed, said) == expected
     }
+  }
+}
+
+// A _ stands for a hyphen, an apostrophe or nothing.
+const joinable_words: List<Text> = [
+  "wash", "hands", "t_shirt", "don_t", "mother_in_law", "café_bar", "माता_पिता", "2nd_hand", "2.5",
+  "10", "c#",
+]
+
+fn pick(edit rng: random.Rng, choices: [Str]) -> Text { choices[rng.below(choices.size)] }
+
+fn punctuated(edit rng: random.Rng, plain: [Text]) -> Text {
+  plain
+    .map(word => {
+      joint = pick(edit rng, ["", "", "-", "\u{2010}", "\u{2011}", "'", "’"])
+      open = pick(edit rng, ["", "", "", "\"", "'", "“", "‘", "„", "«", "「"])
+      close = pick(edit rng, ["", "", "", "\"", "'", "”", "’", "»", "」"])
+      stop = pick(edit rng, ["", "", "", ".", ",", ";", ":", "!", "?", "...", " !"])
+      open + word.replace("_", joint) + close + stop
+    })
+    .join(" ")
+}
+
+test "a whole name is that item however either is punctuated, and whatever has been said" (
+  seed: u64,
+) {
+  var rng = random.new(seed)
+  plain = List.filled_by(rng.between(1, 3), _ => joinable_words[rng.below(joinable_words.size)])
+  for _ in 0..20 {
+    (name, typed) = (punctuated(edit rng, plain), punctuated(edit rng, plain))
+    names: List<Text> = ["{typed} again", name, "Then {name}", "{typed} 🔴"]
+    said = List.filled_by(names.size, item => Item(item)).filter(_ => rng.chance(0.5))
+    expect find(names, typed, said) == :one(1)
   }
 }
