@@ -1,6 +1,7 @@
 // Works out which item the user means by what they typed.
 import unicode
 import ./precedence { Item }
+import ./spelling
 
 pub type Match = one(Item) | several | nothing
 
@@ -48,7 +49,7 @@ fn fits_of(names: [Text], typed: Str) -> List<Fit?> {
   claim result.size == names.size
 
   typed_key = key(typed)
-  typed_words = words(typed_key)
+  typed_words = spelling.words(typed_key)
   if typed_words.is_empty() { return List.filled(names.size, none) }
   marked = unicode.words(typed_key).filter(word => word.chars.any(unicode.is_punctuation_or_symbol))
   names.map(name => fit(key(name), typed_words, marked))
@@ -132,7 +133,7 @@ fn is_exact(found: Fit?) -> Bool { found is some(Fit { has_typos: false, .. }) }
 
 // `marked` is the words that have punctuation or a symbol, just as they were typed.
 fn fit(name_key: Str, typed: [Text], marked: [Str]) -> Fit? {
-  name = words(name_key)
+  name = spelling.words(name_key)
   if not has_in_order(name, typed, (word, attempt) => word == attempt or is_typo(word, attempt)) {
     return none
   }
@@ -151,47 +152,6 @@ fn has_in_order(name: [Text], typed: [Text], is_same: fn(Str, Str) -> Bool) -> B
   }
 
   found == typed.size
-}
-
-// A sign, as in C# or -5, counts as a word. Other marks only separate words, unless they're in a
-// number.
-fn words(text: Str) -> List<Text> {
-  var spaced = ""
-  chars = text.char_list()
-  for at, char in chars {
-    touches_one_word = is_in_word(chars.get(at - 1)) != is_in_word(chars.get(at + 1))
-    if sign(char, touches_one_word) is some(plain) {
-      spaced.add(" {plain} ")
-    } else {
-      spaced.push_char(if is_in_word(char) or is_mark_in_number(chars, at) { char } else { ' ' })
-    }
-  }
-
-  spaced.words().map(word => "{word}")
-}
-
-fn is_in_word(char: Char?) -> Bool {
-  char is some(found) and found != ' ' and not unicode.is_punctuation_or_symbol(found)
-}
-
-// As in 2.5, 1,000, 1/2, 10:30 or .5, but not No.5 or Wait...5.
-fn is_mark_in_number(chars: [Char], at: Size) -> Bool {
-  if chars[at] is not '.' | ',' | '/' | ':' or not is_digit(chars.get(at + 1)) { return false }
-  before = chars.get(at - 1)
-  is_digit(before) or (chars[at] == '.' and before != '.' and not is_in_word(before))
-}
-
-fn is_digit(char: Char?) -> Bool { char is some(found) and unicode.is_digit(found) }
-
-// The sign that a character stands for, as it's written on a keyboard if it can be. A dash that
-// joins two words, or stands alone, isn't one.
-fn sign(char: Char, touches_one_word: Bool) -> Char? {
-  match (char, unicode.category(char)) {
-    ('−', _) | (_, :dash_punctuation) => if touches_one_word { '-' } else { none }
-    ('♯', _) => '#'
-    ('#' | '%' | '♭' | '♮', _) | (_, :math_symbol | :currency_symbol) => char
-    else => none
-  }
 }
 
 // One slip in a shorter word is too likely to be another word, as with "on" and "in".

@@ -1,0 +1,43 @@
+// Splits a name or an entry into the words that are matched.
+import unicode
+
+// A sign, as in C# or -5, counts as a word. Other marks only separate words, unless they're in a
+// number.
+pub fn words(text: Str) -> List<Text> {
+  var spaced = ""
+  chars = text.char_list()
+  for at, char in chars {
+    touches_one_word = is_in_word(chars.get(at - 1)) != is_in_word(chars.get(at + 1))
+    if sign(char, touches_one_word) is some(plain) {
+      spaced.add(" {plain} ")
+    } else {
+      spaced.push_char(if is_in_word(char) or is_mark_in_number(chars, at) { char } else { ' ' })
+    }
+  }
+
+  spaced.words().map(word => "{word}")
+}
+
+fn is_in_word(char: Char?) -> Bool {
+  char is some(found) and found != ' ' and not unicode.is_punctuation_or_symbol(found)
+}
+
+// As in 2.5, 1,000, 1/2, 10:30 or .5, but not No.5 or Wait...5.
+fn is_mark_in_number(chars: [Char], at: Size) -> Bool {
+  if chars[at] is not '.' | ',' | '/' | ':' or not is_digit(chars.get(at + 1)) { return false }
+  before = chars.get(at - 1)
+  is_digit(before) or (chars[at] == '.' and before != '.' and not is_in_word(before))
+}
+
+fn is_digit(char: Char?) -> Bool { char is some(found) and unicode.is_digit(found) }
+
+// The sign that a character stands for, as it's written on a keyboard if it can be. A dash that
+// joins two words, or stands alone, isn't one.
+fn sign(char: Char, touches_one_word: Bool) -> Char? {
+  match (char, unicode.category(char)) {
+    ('−', _) | (_, :dash_punctuation) => if touches_one_word { '-' } else { none }
+    ('♯', _) => '#'
+    ('#' | '%' | '♭' | '♮', _) | (_, :math_symbol | :currency_symbol) => char
+    else => none
+  }
+}
