@@ -27,6 +27,7 @@
 - A slip isn't forgiven if an item that was said has the typed words exactly. That too gets the whole list's refusal.
 - Case never tells items apart, so `mm -> Mm` is one item, and a circle.
 - A slip is forgiven only in a word of four or more letters. Words have to be typed in the name's order.
+- A slip is forgiven in a word whose hyphens or apostrophes I left out, unless it would turn one of its parts into another Roman numeral, as "xvii" would for XVI's. A longer dash isn't a hyphen.
 - A point that starts a number is part of it, so .5 isn't 5. One that follows a word or another point isn't, as in No.5.
 - A sign, as in C#, A+, $5 or -5, counts as a word: it can be left out, but one that's typed has to be in the name. Other punctuation matters only in choosing among the items that fit, where one that has it as it was typed wins.
 - An attempt is graded as soon as its last item is entered.

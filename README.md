@@ -21,6 +21,8 @@ A word or two will do if only one item that you haven't said yet has them. So on
 
 Numbers have to be exact. Digits that are joined directly by `.`, `,`, `/` or `:` are one word, so type 2.5 or 10:30 as it's written, or leave it out. No slip is forgiven if your word or the name's has a digit, or if both have only the letters I, V, X and L.
 
+You can leave out a hyphen or an apostrophe that's between two letters, so Turn on Wi-Fi has the word "wifi", as well as "wi" and "fi".
+
 A question wants a neighbor that the list requires to be on that side. An item that merely can go there is refused, and isn't a miss. Tab shows a right answer.
 
 ## Weak items and short rounds

@@ -1,7 +1,7 @@
 // Works out which item the user means by what they typed.
 import unicode
 import ./precedence { Item }
-import ./spelling
+import ./spelling { Word }
 
 pub type Match = one(Item) | several | nothing
 
@@ -132,26 +132,50 @@ Fit is Ordered
 fn is_exact(found: Fit?) -> Bool { found is some(Fit { has_typos: false, .. }) }
 
 // `marked` is the words that have punctuation or a symbol, just as they were typed.
-fn fit(name_key: Str, typed: [Text], marked: [Str]) -> Fit? {
+fn fit(name_key: Str, typed: [Word], marked: [Str]) -> Fit? {
   name = spelling.words(name_key)
-  if not has_in_order(name, typed, (word, attempt) => word == attempt or is_typo(word, attempt)) {
-    return none
-  }
-
+  with_slips = try fewest_left_out(name, typed, allows_slips: true)
+  exactly = fewest_left_out(name, typed, allows_slips: false)
   Fit {
-    has_typos: not has_in_order(name, typed, (word, attempt) => word == attempt),
+    has_typos: exactly is none,
     has_stray_marks: marked.any(word => not name_key.contains(word)),
-    is_partial: typed.size < name.size,
+    is_partial: (exactly else with_slips) > 0,
   }
 }
 
-fn has_in_order(name: [Text], typed: [Text], is_same: fn(Str, Str) -> Bool) -> Bool {
-  var found = 0
-  for word in name {
-    if typed.get(found) is some(attempt) and is_same(word, attempt) { found += 1 }
+// How few of the name's words can be left out to give those that were typed, in order. A typed word
+// can stand for several that are joined.
+fn fewest_left_out(name: [Word], typed: [Word], allows_slips: Bool) -> Int? {
+  // `fewest[end]` is the answer for `name[..end]` and the typed words so far.
+  var fewest: List<Int?> = List.filled_by(name.size + 1, end => some(end))
+  for attempt in typed {
+    before = replace(edit fewest, List.filled(name.size + 1, none))
+    for end in 1..=name.size {
+      fewest[end] = fewest[end - 1].map(count => count + 1)
+      for start in reverse 0..end {
+        if before[start] is some(count)
+            and stands_for(attempt.text, name[start..end], allows_slips) {
+          fewest[end] = min(count, fewest[end] else count)
+        }
+
+        // Each part has a letter, so a longer run is more than a slip away.
+        if not name[start].is_joined or end - start > attempt.text.size { break }
+      }
+    }
   }
 
-  found == typed.size
+  fewest[name.size]
+}
+
+fn stands_for(attempt: Str, parts: [Word], allows_slips: Bool) -> Bool {
+  var word = ""
+  for part in parts { word.add(part.text) }
+  if word == attempt { return true }
+
+  // XVII is no more a slip for XVI's than it is for XVI.
+  allows_slips
+    and is_typo(word, attempt)
+    and not parts.any(part => could_be_another_number(part.text, attempt))
 }
 
 // One slip in a shorter word is too likely to be another word, as with "on" and "in".

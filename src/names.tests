@@ -328,6 +328,17 @@ test "a number is taken only for an item that has that very number, and finds th
   }
 }
 
+test "a word whose hyphens or apostrophes are left out is the name's own, so a slip is forgiven" {
+  names: List<Text> = ["Call my mother-in-law", "Iron a T-shirt", "Shirt"]
+  expect find(names, each("motherinlaw", "mother inlaw", "inlaw", "motherinlwa")) == :one(0)
+  expect find(names, each("tshirt", "tshrit"), said: [1]) == :one(1)
+}
+
+test "only a hyphen or an apostrophe between letters joins words, and no number is changed" {
+  names: List<Text> = ["Take B-12 and/or 5-10 pills", "The 80's north–east", "Louis XVI's trial"]
+  expect find(names, each("b12", "andor", "510", "80s", "northeast", "louis xvii")) == :nothing
+}
+
 // A _ stands for a hyphen, an apostrophe or nothing.
 const joinable_words: List<Text> = [
   "wash", "hands", "t_shirt", "don_t", "mother_in_law", "café_bar", "माता_पिता", "2nd_hand", "2.5",

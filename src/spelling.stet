@@ -1,21 +1,28 @@
 // Splits a name or an entry into the words that are matched.
 import unicode
 
+// `is_joined` says that just a hyphen or an apostrophe is between it and the word before.
+pub data Word { text: Text, is_joined: Bool = false }
+
 // A sign, as in C# or -5, counts as a word. Other marks only separate words, unless they're in a
 // number.
-pub fn words(text: Str) -> List<Text> {
-  var spaced = ""
+pub fn words(text: Str) -> List<Word> {
+  var found = List<Word>(), word = Word { text: "" }
   chars = text.char_list()
   for at, char in chars {
-    touches_one_word = is_in_word(chars.get(at - 1)) != is_in_word(chars.get(at + 1))
-    if sign(char, touches_one_word) is some(plain) {
-      spaced.add(" {plain} ")
-    } else {
-      spaced.push_char(if is_in_word(char) or is_mark_in_number(chars, at) { char } else { ' ' })
+    if is_in_word(char) or is_mark_in_number(chars, at) {
+      word.text.push_char(char)
+      continue
     }
+
+    ended = replace(edit word, Word { text: "", is_joined: joins_letters(chars, at) })
+    if not ended.text.is_empty() { found.push(ended) }
+    touches_one_word = is_in_word(chars.get(at - 1)) != is_in_word(chars.get(at + 1))
+    if sign(char, touches_one_word) is some(plain) { found.push(Word { text: "{plain}" }) }
   }
 
-  spaced.words().map(word => "{word}")
+  if not word.text.is_empty() { found.push(word) }
+  found
 }
 
 fn is_in_word(char: Char?) -> Bool {
@@ -30,6 +37,19 @@ fn is_mark_in_number(chars: [Char], at: Size) -> Bool {
 }
 
 fn is_digit(char: Char?) -> Bool { char is some(found) and unicode.is_digit(found) }
+
+// Whether it's a hyphen or an apostrophe between two letters.
+fn joins_letters(chars: [Char], at: Size) -> Bool {
+  chars[at] is '-' | '\u{2010}' | '\u{2011}' | '\'' | '’' | '‘'
+    and is_letter(chars.get(at - 1))
+    and is_letter(chars.get(at + 1))
+}
+
+// An accent or a vowel sign can be a character of its own.
+fn is_letter(char: Char?) -> Bool {
+  char is some(found)
+    and (unicode.is_letter(found) or unicode.category(found) is :nonspacing_mark | :spacing_mark)
+}
 
 // The sign that a character stands for, as it's written on a keyboard if it can be. A dash that
 // joins two words, or stands alone, isn't one.
