@@ -1,7 +1,7 @@
 # Notes
 
 ## Open questions
-- Should the full name of an item that I've said be matched against the rest? With `Green -> Dark green`, a second "green" would be taken for Dark green, which rule 6 forbids. So it gets "You've already said Green.", and "dark" is needed.
+- Should a number's sign have to be typed? "5" is taken for -5, as "c" is for C#, since rule 15 is read as being about the digits and the marks among them.
 
 ## Rules that must always hold
 1. Any order that meets my requirements is accepted, and no other order is.
@@ -29,7 +29,9 @@
 - A slip is forgiven only in a word of four or more letters. Words have to be typed in the name's order.
 - A slip is forgiven in a word whose hyphens or apostrophes I left out, unless it would turn one of its parts into another Roman numeral, as "xvii" would for XVI's. A longer dash isn't a hyphen.
 - A point that starts a number is part of it, so .5 isn't 5. One that follows a word or another point isn't, as in No.5.
-- A sign, as in C#, A+, $5 or -5, counts as a word: it can be left out, but one that's typed has to be in the name. Other punctuation matters only in choosing among the items that fit, where one that has it as it was typed wins.
+- A sign, as in C#, A+, $5 or -5, counts as a word: it can be left out, but one that's typed has to be in the name. Among the items that fit, one that has other punctuation as it was typed wins.
+- An entry that's a whole name but for its punctuation always fits that item, so "n!" is n, and not n! (factorial). A space can stand for such punctuation, as in "wi fi". If it leaves other words, as "usa" does for U.S.A. or "wi-fi" for Wifi, that counts as a slip.
+- A name is longer than an entry if it has another word, or a symbol that stands alone. So once Stop! is said, "stop" can still enter (Stop).
 - An attempt is graded as soon as its last item is entered.
 - If several sets of entries are equally small, as when two neighbors are swapped, the tie blames the item that came too early.
 - Items that are left out are counted apart from the misplaced ones, and are drilled too.

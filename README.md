@@ -21,7 +21,7 @@ A word or two will do if only one item that you haven't said yet has them. So on
 
 Numbers have to be exact. Digits that are joined directly by `.`, `,`, `/` or `:` are one word, so type 2.5 or 10:30 as it's written, or leave it out. No slip is forgiven if your word or the name's has a digit, or if both have only the letters I, V, X and L.
 
-You can leave out a hyphen or an apostrophe that's between two letters, so Turn on Wi-Fi has the word "wifi", as well as "wi" and "fi".
+You can leave out a hyphen or an apostrophe that's between two letters, so Turn on Wi-Fi has the word "wifi", as well as "wi" and "fi". An entry that differs from a whole name only by those, by quotation marks, or by any of `.,;:!?` outside a number, is never taken as part of a longer name, even once you've said the item. This and the rule for numbers apply to answers too.
 
 A question wants a neighbor that the list requires to be on that side. An item that merely can go there is refused, and isn't a miss. Tab shows a right answer.
 
@@ -82,7 +82,8 @@ The proofs begin once a file has been read into items and requirements, and end 
 
 **Names**
 - A name that's typed in full is never taken for another item, however near the other names are, and is recognized even if you've already said it. That case, spacing and invisible characters are ignored in this, and that symbols and accents aren't, is only tested.
-- Any other entry is matched to an item that you haven't said exactly when it fits that one better than the rest of those. The exception is a fit that needs a slip, when an item that you've said fits without one. How well words fit a name, and what's a slip, are only tested.
+- An entry that's a whole name but for its punctuation is never taken for a longer name, whatever you've said. Which punctuation that is, which names are longer, and that the entry is recognized, are only tested.
+- An entry that isn't a name in full is matched to an item that you haven't said exactly when it fits that one better than the rest of those. The exception is a fit that needs a slip, when an item that you've said fits without one. How well words fit a name, and what's a slip, are only tested.
 - Leaving out the items that you've said never loses or changes an entry that would be taken with them left in. Answers are matched against the whole list.
 - Enter adds just the item that what you typed was matched to, never one that was already said or is outside the round, and adds nothing if it's refused. The last entry brings a grade of exactly those entries, and so does stopping early, unless what's still typed is refused. Taking one back removes just the last.
 

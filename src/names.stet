@@ -1,7 +1,7 @@
 // Works out which item the user means by what they typed.
 import unicode
 import ./precedence { Item }
-import ./spelling { Word }
+import ./spelling { Spelling, Word }
 
 pub type Match = one(Item) | several | nothing
 
@@ -34,7 +34,12 @@ pub fn find(names: [Text], typed: Str, said: [Item] = []) -> Match {
     }
   }
 
-  // Anything else goes by how well it fits.
+  // One that differs only in punctuation isn't taken as part of a longer name, whatever was said.
+  claim if result is :one(item) {
+    key(names[item]) == key(typed) or is_not_longer(names, typed, item)
+  }
+
+  // Anything but a name in full goes by how well it fits.
   claim if every name in names { key(name) != key(typed) } {
     result == choose(fits_of(names, typed), said)
   }
@@ -44,15 +49,46 @@ pub fn find(names: [Text], typed: Str, said: [Item] = []) -> Match {
   choose(fits_of(names, typed), said)
 }
 
+fn spell(name: Str) -> Spelling { Spelling(key(name)) }
+
+// If what's typed is a whole name but for its punctuation, `item` has no more to its name than
+// that.
+spec fn is_not_longer(names: [Text], typed: Str, item: Int) -> Bool {
+  not names.any(name => is_whole_name(spell(name), spell(typed)))
+    or is_whole_name(spell(names[item]), spell(typed))
+    or is_as_short(spell(names[item]), spell(typed))
+}
+
 // Has none for a name that doesn't fit at all.
 fn fits_of(names: [Text], typed: Str) -> List<Fit?> {
   claim result.size == names.size
+  claim every item, found in result { found is none or is_not_longer(names, typed, item) }
 
-  typed_key = key(typed)
-  typed_words = spelling.words(typed_key)
-  if typed_words.is_empty() { return List.filled(names.size, none) }
-  marked = unicode.words(typed_key).filter(word => word.chars.any(unicode.is_punctuation_or_symbol))
-  names.map(name => fit(key(name), typed_words, marked))
+  entry = spell(typed)
+  if entry.words.is_empty() { return List.filled(names.size, none) }
+  marked = unicode.words(entry.key).filter(word => word.chars.any(unicode.is_punctuation_or_symbol))
+  spellings = names.map(name => spell(name))
+  can_be_part = not spellings.any(name => is_whole_name(name, entry))
+  spellings.map(name => if can_be_part or is_whole_name(name, entry) or is_as_short(name, entry) {
+    fit(name, entry, marked)
+  } else {
+    none
+  })
+}
+
+// Whether they differ only in the punctuation that `bare` drops, or in a space that stands for it.
+fn is_whole_name(name: Spelling, entry: Spelling) -> Bool {
+  name.bare == entry.bare
+    or (name.bare.replace(" ", "") == entry.bare.replace(" ", "") and has_same_words(name, entry))
+}
+
+// A symbol that stands alone isn't a word, but it does make a name longer.
+fn is_as_short(name: Spelling, entry: Spelling) -> Bool {
+  name.bare.count(" ") <= entry.bare.count(" ") and has_same_words(name, entry)
+}
+
+fn has_same_words(name: Spelling, entry: Spelling) -> Bool {
+  fewest_left_out(name.words, entry.words, allows_slips: false) == 0
 }
 
 // The item wasn't said, and fits better than every other that wasn't.
@@ -132,13 +168,19 @@ Fit is Ordered
 fn is_exact(found: Fit?) -> Bool { found is some(Fit { has_typos: false, .. }) }
 
 // `marked` is the words that have punctuation or a symbol, just as they were typed.
-fn fit(name_key: Str, typed: [Word], marked: [Str]) -> Fit? {
-  name = spelling.words(name_key)
-  with_slips = try fewest_left_out(name, typed, allows_slips: true)
-  exactly = fewest_left_out(name, typed, allows_slips: false)
+fn fit(name: Spelling, entry: Spelling, marked: [Str]) -> Fit? {
+  // Punctuation that splits a whole name into other words, as in "usa" for U.S.A., counts as a
+  // slip.
+  with_slips = if is_whole_name(name, entry) {
+    0
+  } else {
+    try fewest_left_out(name.words, entry.words, allows_slips: true)
+  }
+
+  exactly = fewest_left_out(name.words, entry.words, allows_slips: false)
   Fit {
     has_typos: exactly is none,
-    has_stray_marks: marked.any(word => not name_key.contains(word)),
+    has_stray_marks: marked.any(word => not name.key.contains(word)),
     is_partial: (exactly else with_slips) > 0,
   }
 }

@@ -243,7 +243,7 @@ test "at any point in an attempt, an entry is matched against the rest" (seed: u
 test "a word with a symbol isn't taken for the same word without it" {
   expect find(["C", "C#/Db", "D"], "C#") == :one(1)
   expect find(["-10 degrees", "10"], "-10") == :one(0)
-  expect find(["n", "n! (factorial)"], "n!") == :one(1)
+  expect find(["n (count)", "n! (factorial)"], "n!") == :one(1)
 }
 
 test "a wrong sign isn't forgiven, and a missing one doesn't settle which item is meant" {
@@ -262,8 +262,12 @@ test "any punctuation or symbol tells a word from the same word without it" {
   for code in 0..0x2800 {
     if Char.of(u32(code)) is some(mark) and unicode.is_punctuation_or_symbol(mark) {
       for (plain, marked) in [("x", "x{mark}"), ("5", "{mark}5"), ("1 5", "1{mark}5")] {
-        names: List<Text> = [plain, "{marked} again"]
-        expect find(names, marked) == :one(1)
+        expect find(["{plain} first", "{marked} again"], marked) == :one(1)
+
+        // But some don't tell it from a whole name.
+        is_whole = ".,;:!?\"'‘’‚\u{201b}“”„\u{201f}«»‹›".contains(key("{mark}"))
+          and not [".5", "1.5", "1,5", "1:5"].has(marked)
+        expect find([plain, "{marked} again"], marked) == :one(if is_whole { 0 } else { 1 })
       }
     }
   }
@@ -337,6 +341,25 @@ test "a word whose hyphens or apostrophes are left out is the name's own, so a s
 test "only a hyphen or an apostrophe between letters joins words, and no number is changed" {
   names: List<Text> = ["Take B-12 and/or 5-10 pills", "The 80's north–east", "Louis XVI's trial"]
   expect find(names, each("b12", "andor", "510", "80s", "northeast", "louis xvii")) == :nothing
+}
+
+test "a whole name isn't part of a longer one if its punctuation splits it into other words" {
+  (name, typed) =
+    each(("U.S.A.", "usa"), ("Wifi", "wi-fi"), ("Wi-Fi", "wi fi"), ("St. John", "st.john"))
+  expect find([name, "{typed} again"], typed, said: if each(true, false) { [0] } else { [] })
+    == :one(0)
+  expect find(["Were", "We’re"], "we're") == :one(1)
+}
+
+test "dropping punctuation doesn't make a number" {
+  (name, typed) = each((`5'10"`, "510"), ("1;2", "12"), ("1.5", "15"), ("1, 5", "1,5"), (".5", "5"))
+  expect find([name], typed) == :nothing and find([typed], name) == :nothing
+}
+
+test "a sign or a bracket isn't mere punctuation, and a name with the same words isn't longer" {
+  expect find(["C#", "C major"], "c", said: [0]) == :one(1)
+  expect find(["Wash (hands)", "Wash and dry hands"], "wash hands", said: [0]) == :one(1)
+  expect find(["Stop!", "(Stop)"], "stop", said: [0]) == :one(1)
 }
 
 // A _ stands for a hyphen, an apostrophe or nothing.

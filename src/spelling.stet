@@ -1,14 +1,21 @@
-// Splits a name or an entry into the words that are matched.
+// Reads a name or an entry for matching: which words it has, and what its marks count for.
 import unicode
 
 // `is_joined` says that just a hyphen or an apostrophe is between it and the word before.
 pub data Word { text: Text, is_joined: Bool = false }
 
+// `bare` is the key without the punctuation that a user may leave out or add.
+pub data Spelling { key: Text, words: List<Word>, bare: Text }
+
+pub fn Spelling.new(take key: Text) -> Spelling {
+  chars = key.char_list()
+  Spelling { words: words(chars), bare: bare(chars), key }
+}
+
 // A sign, as in C# or -5, counts as a word. Other marks only separate words, unless they're in a
 // number.
-pub fn words(text: Str) -> List<Word> {
+fn words(chars: [Char]) -> List<Word> {
   var found = List<Word>(), word = Word { text: "" }
-  chars = text.char_list()
   for at, char in chars {
     if is_in_word(char) or is_mark_in_number(chars, at) {
       word.text.push_char(char)
@@ -23,6 +30,30 @@ pub fn words(text: Str) -> List<Word> {
 
   if not word.text.is_empty() { found.push(word) }
   found
+}
+
+fn bare(chars: [Char]) -> Text {
+  var kept = List<Char>()
+  for at, char in chars {
+    if not is_stop_or_quote(char) or is_mark_in_number(chars, at) {
+      kept.push(char)
+    } else if is_digit(chars.get(at - 1)) or is_digit(chars.get(at + 1)) {
+      kept.push(' ')  // Or else 5'10" would become another number.
+    }
+  }
+
+  var text = ""
+  for at, char in kept {
+    if not joins_letters(kept, at) { text.push_char(char) }
+  }
+
+  text.words().list().join(" ")
+}
+
+// U+2018 to U+201F are the curly quotation marks.
+fn is_stop_or_quote(char: Char) -> Bool {
+  char is '.' | ',' | ';' | ':' | '!' | '?'
+    or char is '"' | '\'' | '\u{2018}'..='\u{201f}' | '«' | '»' | '‹' | '›' | '「'..='』'
 }
 
 fn is_in_word(char: Char?) -> Bool {
