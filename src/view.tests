@@ -315,6 +315,18 @@ test "a refused answer is told which side is wanted, and stays in sight, on any 
   expect shows(screen, "That can go there, but name one that has to come before Birch")
 }
 
+test "the smallest screen has a question's items, and the answer after Tab" {
+  var player = Player((40, 8))
+  player.press("{to_shop}\runlock\rlights\rtill\rsweep\rcoffee\rsign\r\t{to_questions}\t\r")
+  (door, alarm, lights) = ("Unlock the door", "Turn off the alarm", "Switch on the lights")
+  second = player.press("\t")
+  for text in [alarm, lights] { expect second.contains(text) }
+  refused = player.press("\rzzz\r")
+  for text in [door, lights, unknown, "> zzz"] { expect refused.contains(text) }
+  third = player.press("\t")
+  for text in [door, alarm, lights] { expect third.contains(text) }
+}
+
 const long_chain = List.filled_by(40, at => "Step {at + 1}")
 
 test "skipping the animation shows a misplaced entry that's far down the list" {
