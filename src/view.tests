@@ -1,6 +1,7 @@
 // A Session runs the view with no terminal.
 import random
 import system { FakeDisk }
+import unicode
 import ./models { Puzzle, always_precedes, fewest_moves, is_before, small_size, valid_orders }
 import ./samples
 import ./store { Slot }
@@ -325,6 +326,88 @@ test "the smallest screen has a question's items, and the answer after Tab" {
   for text in [door, lights, unknown, "> zzz"] { expect refused.contains(text) }
   third = player.press("\t")
   for text in [door, alarm, lights] { expect third.contains(text) }
+}
+
+// Most are about 25 columns wide. They differ in where a row could break.
+fn drawn_name(edit rng: random.Rng, tree: Str) -> Text {
+  width = [0, 25, 25, rng.between(8, 40), rng.between(26, 300)][rng.below(5)]
+  filler = [" leaf", "x", "-wood", "木"][rng.below(4)]
+  var name = "{tree}"
+  for char in filler.repeat(width).chars {
+    if unicode.display_width(name) + unicode.char_width(char) <= width { name.push_char(char) }
+  }
+
+  name.trim()
+}
+
+// Whether the panel has these in order, each of up to 25 columns whole and on one row. A longer one
+// needs just its start, unless the screen has room for anything that `drawn_name` gives.
+fn can_read(screen: Str, size: (Int, Int), texts: [Str]) -> Bool {
+  has_room = (size.0 - 6) * (size.1 - 16) >= 1200
+  var rest = panel_lines(screen).join("").replace(" ", "")
+  for text in texts {
+    is_short = unicode.display_width(text) <= 25
+    if is_short and not screen.contains(text) { return false }
+    needed = if is_short or has_room { "{text}" } else { unicode.truncate(text, 20, "") }
+    (_, some(after)) = rest.cut_text(needed.replace(" ", "")) else return false
+    rest = "{after}"
+  }
+
+  true
+}
+
+test "each question, refusal and answer can be read, whatever the names and the screen" (
+  seed: u64,
+) {
+  var rng = random.new(seed)
+  size: (Int, Int) = (
+    [40, rng.between(40, 70), 120][rng.below(3)],
+    [8, rng.between(8, 12), rng.between(8, 30)][rng.below(3)],
+  )
+  [ash, birch, cedar, elm, fir] = trees.map(tree => drawn_name(edit rng, tree)) else panic("five")
+  var player = Player.with_chain([ash, birch, cedar, "{elm}\n{fir}"], size)
+  player.press("\r{typing([ash, cedar, elm, fir])}\t{to_questions}")
+  questions: List<(List<Str>, Str)> = [
+    (["What comes", "just before", birch], ash),
+    (["What comes", "just after", birch], cedar),
+    (["What comes", "directly between", ash, "and", cedar], birch),
+  ]
+
+  // Each is given up, then missed, and then answered.
+  for turn in 0..3 {
+    for (question, answer) in questions {
+      expect can_read(player.press(""), size, question + ["> a name"])
+      if turn < 2 {
+        screen = player.press(if turn == 0 { "\t" } else { "{elm}\r" })
+        expect can_read(screen, size, question + [answer])
+        expect can_read(screen, size, if turn == 0 { ["This one", "back"] } else { ["Not", elm] })
+        player.press("\r")
+        continue
+      }
+
+      expect can_read(player.press("zzz\r"), size, question + [unknown, "> zzz"])
+      if answer != birch {
+        screen = player.press("{erase}{fir}\r")
+        expect can_read(screen, size, question + ["That can go there", ">"])
+        expect shows(screen, "but name one that has to come")
+      }
+
+      player.press("{erase}{answer}\r")
+    }
+  }
+
+  expect player.press("").contains("3 of 3 answered")
+}
+
+test "the refusal of an answer that fits several items is cut only to make room for the question" {
+  steps = trees.map(tree => "{tree} leaf ".pad_end(25, 'x'))
+  rows = each(8, 9)
+  var player = Player.with_chain(steps, (40, rows))
+  first = player.press("\rash\rcedar\relm\rfir\t{to_questions}leaf\r")
+  expect shows(first, "before {steps[1]}? {fits_several} > leaf")
+  third = player.press("{erase}ash\rcedar\rleaf\r")
+  expect shows(third, "between {steps[0]} and {steps[2]}? That fits more than one item.")
+  expect shows(third, "> leaf") and shows(third, fits_several) == (rows == 9)
 }
 
 const long_chain = List.filled_by(40, at => "Step {at + 1}")
