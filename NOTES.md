@@ -39,6 +39,7 @@
 - "Belongs after" and "belongs before" name the farthest entry that stays and that the item has to pass.
 - An answer that can stand in that place, but needn't be on that side, is refused with a message of its own. As with an unknown name, the question and what was typed stay, and nothing is missed.
 - A question that's missed or given up comes back after the others, until it's answered.
+- When a question is short of rows, its chain goes first, then the last "Right", then the count, and then the end of a long refusal. An answer that's given away with no room for its chain follows "Answer:".
 - "Directly between" asks for the only item between the two, in some valid order.
 - There are no questions about an item that has no requirements.
 - Of several circles, the one shown is the shortest through the first requirement that closes any.

@@ -25,6 +25,8 @@ You can leave out a hyphen or an apostrophe that's between two letters, so Turn 
 
 A question wants a neighbor that the list requires to be on that side. An item that merely can go there is refused, and isn't a miss. Tab shows a right answer.
 
+On a screen of 40 by 8 or larger, you can always read the question, each item that it names, and the answer once it's given away. The prompt and any refusal stay in sight. A name of up to 25 columns is whole there, and a longer one loses its end if there's no room.
+
 ## Weak items and short rounds
 
 An item that you misplace or leave out is weak until it's been in order in two successive graded attempts that asked for it. Drill answers, replays, and attempts that are abandoned or have no entries don't count. The menu has each list's count, and the study screen marks them "(weak)".
@@ -104,7 +106,7 @@ The proofs begin once a file has been read into items and requirements, and end 
 
 **Questions**
 - An answer is marked wrong exactly when no valid order has it in that place, right next to the items that the question names. Any other is marked right if every valid order has it on that side of each of them, and is refused if not. A question leaves the queue only when it's answered right.
-- Each question has a right answer ready for Tab, and the question or that answer names an item that went wrong. A small screen can cut off either.
+- Each question has a right answer ready for Tab, and the question or that answer names an item that went wrong.
 - For each item that went wrong, there's a question about what's just before it if anything must precede it, and about what's just after it if anything must follow. If it has to be between its two neighbors in the corrected order, that's asked too.
 - The questions are those for the grade that you were just shown. What's judged is the item that your answer was matched to, and an answer that's refused leaves the questions as they were.
 
@@ -115,6 +117,6 @@ The proofs begin once a file has been read into items and requirements, and end 
 - **Which refusal you're shown,** by examples.
 - **The search for the entries to blame,** on every way that up to six entries can clash, on drawn lists of up to 120 items with branches, and on three lists of 1,000.
 - **Which circle is shown, and who is blamed in a tie,** against plain models.
-- **The screens.** Drawn games of five items are played by their keys. The counts, marks, notes and questions are read off the screen, and judged by trying every order. The prompt has to stay in sight on screens as small as 40 by 8, and a long list has to scroll to a row that's out of line.
+- **The screens.** Drawn games of five items are played by their keys. The counts, marks, notes and questions are read off the screen, and judged by trying every order. The prompt, a refusal, and each question's items and answer have to be in sight with drawn names, on screens as small as 40 by 8, and a long list has to scroll to a row that's out of line.
 - **Saved progress.** Drawn attempts by up to three runs on a failing disk, with the list edited between them, have to leave the weak items that their whole history gives. On a simulated machine, the program is killed, loses power and meets disk faults as it saves, and a grade that it showed with no warning has to be kept. Paths and damaged files are tried by examples.
 - **The other keys, and starting and stopping,** mostly by examples. test/run.stet plays three lists of 1,000 items through the built program, and kills it between short rounds of a fourth.

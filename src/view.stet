@@ -6,6 +6,7 @@ import ./course { Course }
 import ./deck { Deck }
 import ./drill { Drill, Question, Verdict }
 import ./grade { Fault, Grade }
+import ./layout { Room }
 import ./lineup { Lineup, Row }
 import ./precedence { Item }
 import ./round { Round }
@@ -18,6 +19,9 @@ const min_rows_for_gaps = 17
 // On a shorter screen, a short round has to make room for its neighbors.
 const min_rows_for_neighbors = 10
 
+const side_padding = 2
+const chain_indent = 4
+
 const not_saved = "Progress isn't being saved"
 
 const heading = Style { bold: true }
@@ -28,14 +32,17 @@ const warning = Style { color: :yellow, bold: true }
 // This runs several times for each key or timer, so the state changes only inside handlers.
 pub fn show(edit app: App) {
   title = if app.screen is :menu { "Say Them in Order" } else { app.deck().title }
-  ui.with_size((_, rows) => {
+  ui.with_size((columns, rows) => {
     gap = if rows < min_rows_for_gaps { 0 } else { 1 }
-    ui.panel(title, height: :fill, gap: gap, padding: (2, gap), () => match app.screen {
+    ui.panel(title, height: :fill, gap: gap, padding: (side_padding, gap), () => match app.screen {
       :menu => show_menu(edit app)
       :study(order) => show_study(edit app, order)
       :recite(round, entries) => show_recital(edit app, round, entries, rows)
       :review(grade, lineup) => show_review(edit app, grade, lineup)
-      :drill(drill) => show_drill(edit app, drill, gap)
+      :drill(drill) => {
+        var room = Room(columns - 2 * (1 + side_padding), rows - 2 * (1 + gap), gap)
+        show_drill(edit app, drill, edit room)
+      }
     })
   })
 
@@ -124,7 +131,8 @@ fn show_recital(edit app: App, round: Round, entries: [Item], rows: Int) {
     ("take one back", "that's all I know")
   }
 
-  if prompt(edit app, keeps_refusal_row: not is_cramped) { app.add_entry() }
+  refusal_rows = if is_cramped and app.refusal is none { 0 } else { 1 }
+  if prompt(edit app, refusal_rows) { app.add_entry() }
   if ui.is_pressed(:up, help: up_help) { app.take_back() }
   if ui.is_pressed(:tab, help: tab_help) { app.stop_early() }
 }
@@ -138,9 +146,8 @@ fn show_neighbors(deck: Deck, round: Round) {
   )
 }
 
-// Returns true when Enter is pressed.
-fn prompt(edit app: App, keeps_refusal_row: Bool = true) -> Bool {
-  complaint = match app.refusal {
+fn complaint(app: App) -> Text {
+  match app.refusal {
     none => ""
     some(:unknown) => "That isn't on this list."
     some(:ambiguous) => "That fits more than one item. Type more of its name."
@@ -149,16 +156,13 @@ fn prompt(edit app: App, keeps_refusal_row: Bool = true) -> Bool {
     some(:not_required(question)) =>
       "That can go there, but name one that has to come {side(app.deck().value, question)}."
   }
+}
 
+// Returns true when Enter is pressed.
+fn prompt(edit app: App, refusal_rows: Int) -> Bool {
   var is_entered = false
   ui.column(() => {
-    if app.refusal is some(:not_required(_)) {
-      // A narrow screen needs a second row to say what's wanted. More could push the prompt off.
-      ui.column(height: :at_most(2), () => ui.text(complaint, style: warning))
-    } else if keeps_refusal_row or app.refusal is not none {
-      ui.label(complaint, style: warning)
-    }
-
+    paragraph(complaint(app), refusal_rows, warning)
     ui.row(gap: 1, () => {
       ui.label(">", style: heading)
       is_entered =
@@ -255,44 +259,90 @@ fn offer_short_round(edit app: App) {
   }
 }
 
-fn show_drill(edit app: App, drill: Drill, gap: Size) {
-  deck = app.deck()
-  ui.label("{drill.total - drill.waiting.size} of {drill.total} answered", style: muted)
+fn show_drill(edit app: App, drill: Drill, edit room: Room) {
+  count = "{drill.total - drill.waiting.size} of {drill.total} answered"
 
   // A miss gets the screen to itself, so that its answer is gone when the question comes back.
   if drill.last_verdict is some(verdict) and not verdict.is_right {
-    return show_miss(edit app, verdict)
+    return show_miss(edit app, verdict, count, edit room)
   }
 
-  // This gets the room that the prompt leaves, so that long names can't push that off the screen.
-  ui.column(height: :fill, gap: gap, () => {
-    if drill.waiting.first() is some(card) {
-      // The chain only repeats the question, so it's the first to give way.
-      show_question(deck.value, card.question, "?", chain_height: :fill)
-    } else {
-      closing = if drill.total == 0 {
-        "What you left out can go anywhere, so there's nothing to ask."
-      } else {
-        "That's all of them. Now try the whole list again."
-      }
+  last_praise = drill.last_verdict.map(verdict => praise(app.deck().value, verdict)) else ""
+  if drill.waiting.first() is some(card) {
+    return show_question(edit app, card.question, count, last_praise, edit room)
+  }
 
-      ui.text(closing, style: heading)
-      ui.spacer()
-    }
+  closing = if drill.total == 0 {
+    "What you left out can go anywhere, so there's nothing to ask."
+  } else {
+    "That's all of them. Now try the whole list again."
+  }
 
-    if drill.last_verdict is some(verdict) { ui.text(praise(deck.value, verdict), style: good) }
+  ui.label(count, style: muted)
+  ui.text(closing, style: heading)
+  ui.spacer()
+  if not last_praise.is_empty() { ui.text(last_praise, style: good) }
+  offer_another_try(edit app)
+}
+
+fn show_question(edit app: App, question: Question, count: Str, last_praise: Str, edit room: Room) {
+  deck = app.deck()
+  refusal_rows = room.rows_for(complaint(app))
+
+  // Two rows of a refusal say what's wanted. Any more only repeat the question's name.
+  name_width = room.name_width(
+    room.shared_by(2) - 1 - min(refusal_rows, 2),
+    width => wording(deck.value, question, width, room.columns).size,
+  )
+  asked = wording(deck.value, question, name_width, room.columns)
+  chained = chain(deck.value, question, "?", room.columns)
+
+  // What matters most gets its rows first.
+  room.allot(asked.size)
+  prompt_rows = room.allot(1 + refusal_rows)
+  count_rows = room.allot(1)
+  praise_rows = room.allot(room.rows_for(last_praise))
+  has_chain = room.allot(chained.size) == chained.size
+
+  paragraph(count, count_rows, muted)
+  ui.column(height: :fill, gap: room.gap, () => {
+    show_rows(asked)
+    if has_chain { show_rows(chained, chain_indent) }
   })
 
-  if drill.waiting.is_empty() { return offer_another_try(edit app) }
-  if prompt(edit app) { app.submit_answer() }
+  paragraph(last_praise, praise_rows, good)
+
+  // A row that's to spare is kept for a refusal, so that nothing moves when one comes.
+  if prompt(edit app, max(prompt_rows - 1, room.allot(1))) { app.submit_answer() }
   if ui.is_pressed(:tab, help: "show me") { app.give_up() }
 }
 
-fn show_miss(edit app: App, verdict: Verdict) {
+fn show_miss(edit app: App, verdict: Verdict, count: Str, edit room: Room) {
   deck = app.deck()
-  show_question(deck.value, verdict.card.question, deck.names[verdict.card.answer])
+  (question, answer) = (verdict.card.question, deck.names[verdict.card.answer])
   correction = if verdict.given is some(item) { "Not {deck.names[item]}. " } else { "" }
-  ui.text("{correction}This one will come back.")
+  note = "{correction}This one will come back."
+  name_width = room.name_width(room.shared_by(3) - 1, width => {
+    wording(deck.value, question, width, room.columns).size
+      + labeled(answer, width, room.columns).size
+  })
+
+  asked = wording(deck.value, question, name_width, room.columns)
+
+  // The answer is shown in its chain only if that costs nothing else its rows.
+  chained = chain(deck.value, question, answer, room.columns)
+  has_chain = 1 + asked.size + chained.size + room.rows_for(note) <= room.shared_by(4)
+  answered = if has_chain { chained } else { labeled(answer, name_width, room.columns) }
+
+  room.allot(asked.size)
+  room.allot(answered.size)
+  note_rows = room.allot(room.rows_for(note))
+  count_rows = room.allot(1)
+
+  paragraph(count, count_rows, muted)
+  show_rows(asked)
+  show_rows(answered, if has_chain { chain_indent } else { 0 })
+  paragraph(note, note_rows)
   if ui.is_pressed(:enter, help: "go on") { app.dismiss_verdict() }
 }
 
@@ -305,22 +355,42 @@ fn praise(deck: Deck, verdict: Verdict) -> Text {
   }
 }
 
-// Draws the question, and below it the same thing as a chain, with `blank` for the answer.
-fn show_question(deck: Deck, question: Question, blank: Str, chain_height: ui.Length = :auto) {
-  names = deck.names
-  (nearness, left, right): (Str, Text, Text) = match question {
-    :before(item) => ("just", "", " → {names[item]}")
-    :after(item) => ("just", "{names[item]} → ", "")
-    :between(first, last) => ("directly", "{names[first]} → ", " → {names[last]}")
+fn wording(deck: Deck, question: Question, name_width: Size, columns: Size) -> List<List<Run>> {
+  phrases: List<Text> = match question {
+    :before(item) => ["What comes just before", "{tui.truncate(deck.names[item], name_width)}?"]
+    :after(item) => ["What comes just after", "{tui.truncate(deck.names[item], name_width)}?"]
+    :between(first, last) => [
+      "What comes directly between",
+      tui.truncate(deck.names[first], name_width),
+      "and",
+      "{tui.truncate(deck.names[last], name_width)}?",
+    ]
   }
 
-  ui.text("What comes {nearness} {side(deck, question)}?", style: heading)
-  ui.row(height: chain_height, padding: (4, 0), () => {
-    ui.styled_text(
-      [Run { text: left }, Run { text: blank, style: warning }, Run { text: right }],
-      width: :fill,
-    )
-  })
+  layout.flow(phrases.map(text => Run { text, style: heading }), columns)
+}
+
+// The question again, with `blank` in the answer's place.
+fn chain(deck: Deck, question: Question, blank: Str, columns: Size) -> List<List<Run>> {
+  (answer, arrow) = (Run { text: blank, style: warning }, Run { text: "→" })
+  phrases: List<Run> = match question {
+    :before(item) => [answer, arrow, Run { text: deck.names[item] }]
+    :after(item) => [Run { text: deck.names[item] }, arrow, answer]
+    :between(first, last) => [
+      Run { text: deck.names[first] },
+      arrow,
+      answer,
+      arrow,
+      Run { text: deck.names[last] },
+    ]
+  }
+
+  layout.flow(phrases, max(columns - 2 * chain_indent, 0))
+}
+
+fn labeled(answer: Str, name_width: Size, columns: Size) -> List<List<Run>> {
+  name = Run { text: tui.truncate(answer, name_width), style: warning }
+  layout.flow([Run { text: "Answer:" }, name], columns)
 }
 
 fn side(deck: Deck, question: Question) -> Text {
@@ -328,6 +398,21 @@ fn side(deck: Deck, question: Question) -> Text {
     :before(item) => "before {deck.names[item]}"
     :after(item) => "after {deck.names[item]}"
     :between(first, last) => "between {deck.names[first]} and {deck.names[last]}"
+  }
+}
+
+fn show_rows(rows: [List<Run>], indent: Size = 0) {
+  ui.column(padding: (indent, 0), () => {
+    for row in rows { ui.styled_text(row, wraps: false) }
+  })
+}
+
+// Shows as much of `text` as fits in `rows`. One row is cut at its edge, and not at a space.
+fn paragraph(text: Str, rows: Int, style: Style = Style {}) {
+  if rows == 1 {
+    ui.label(text, style: style)
+  } else if rows > 1 {
+    ui.column(height: :at_most(rows), () => ui.text(text, style: style))
   }
 }
 
