@@ -71,6 +71,13 @@ If the requirements form a circle, the program shows it and exits with 1:
       │    │ must come before (line 2)
       ╰────╯
 
+## Limits
+
+- A number in words or in another script can be forgiven as a slip, as "sixty" is for "sixth", or 第二阶段 for 第一阶段.
+- A wrong symbol that isn't a sign can be ignored, so "🔴 wire" can enter Cut the 🔵 wire. Signs are those such as `+`, `-`, `#`, `%` and `$`.
+- Numbering, bullets and unknown arrows become part of a name. So `2. Rinse` isn't the item `Rinse`, and `Wash => Rinse` is one item.
+- Quotes don't protect `|` or an arrow, so `Run "ls | wc"` is two items.
+
 ## What's proved
 
 The proofs begin once a file has been read into items and requirements, and end before anything is drawn. They're about calls that return, so they don't rule out a panic. Which key does what, and what the screen shows, are only tested.
@@ -113,7 +120,7 @@ The proofs begin once a file has been read into items and requirements, and end 
 ## What's only tested
 
 - **Reading a file.** Drawn lists are written in the ways that the format allows, and have to read back with the same items and requirements, or with a circle that has the file's own names and line numbers. The way that arrows are drawn and invisible characters have to make no difference. Control characters have to be reported, and so does each likely slip, wherever it's put.
-- **Partial names and slips,** against a plain model, on names that are nearly the same, with any of them already said. Signs and punctuation mustn't lead a word to the wrong item.
+- **Partial names and slips,** against a plain model, on names that are nearly the same, with any of them already said. Signs and punctuation mustn't lead a word to the wrong item. A drawn number has to find just the item that has that very number, and a whole name its own item, however either is punctuated.
 - **Which refusal you're shown,** by examples.
 - **The search for the entries to blame,** on every way that up to six entries can clash, on drawn lists of up to 120 items with branches, and on three lists of 1,000.
 - **Which circle is shown, and who is blamed in a tie,** against plain models.
