@@ -11,7 +11,8 @@ import ./lineup { Lineup, Row }
 import ./precedence { Item }
 import ./round { Round }
 
-const tick = 70ms
+// The time between two frames of the animation.
+pub const tick = 70ms
 
 // A shorter panel does without its blank rows.
 const min_rows_for_gaps = 17

@@ -3,48 +3,14 @@ import random
 import system { FakeDisk }
 import unicode
 import ./models { Puzzle, always_precedes, fewest_moves, is_before, small_size, valid_orders }
-import ./samples
+import ./play/player {
+  Player, ScreenSize, down, erase, escape, fits_several, neptune_first, panel_lines, sample_decks,
+  shop_without_sweeping, shows, to_questions, to_shop, trees, unknown, up,
+}
 import ./store { Slot }
 import ./year { marked_weak, months, two_slips, typing, year_without }
 
 with Fs, Disk, FileInfo, FileControl = FakeDisk.new()
-
-const up = "\x1b[A"
-const down = "\x1b[B"
-const escape = "\x1b"
-const erase = "\x15"
-
-// The menu starts on the planets.
-const to_shop = "{down}{down}"
-const neptune_first = "\rneptune\rmercury\rvenus\rearth\rmars\rjupiter\rsaturn\ruranus\r"
-
-type Player { app: App, session: ui.Session }
-
-fn sample_decks() -> List<Deck> { samples.by_name().map(((_, sample)) => sample) }
-
-fn app_with(decks: [Deck]) -> App {
-  App(decks.map(each => Course.open(each, Slot { folder: "state", list: each.title })))
-}
-
-fn Player.new(size: (Int, Int) = (100, 24)) -> Player {
-  Player { app: app_with(sample_decks()), session: ui.Session.new(size) }
-}
-
-// Returns the text on the screen after these keys.
-fn Player.press(edit self, keys: Str) -> ignorable Text {
-  @session.send_keys(keys)
-  edit app = @app
-  @session.render((edit provider) => with ui.View = edit provider { show(edit app) }).text()
-}
-
-fn Player.wait(edit self, ticks: Int) -> ignorable Text {
-  for _ in 0..ticks {
-    @session.advance(tick)
-    @press("")
-  }
-
-  @press("")
-}
 
 test "the menu names the lists without giving their items away" {
   var player = Player()
@@ -134,9 +100,6 @@ test "a short screen follows the item that's walking" {
   for _ in 0..15 { expect player.wait(1).contains("Neptune  (") }
 }
 
-// These keys skip through the review.
-const to_questions = "\r\r\r\r"
-
 test "the questions follow the review, and lead to another try" {
   var player = Player()
   expect player.press("{neptune_first}{to_questions}").contains("What comes just before Neptune?")
@@ -170,7 +133,7 @@ test "an answer that fits several items isn't a miss" {
 
 test "names that are nearly the same are each taken as typed" {
   list = "Henry VII -> Henry VIII -> C -> C++ -> C# -> Café -> Cafe"
-  var player = Player { ..Player(), app: app_with([deck.parse(list, "")]) }
+  var player = Player.with_list(list)
   player.press("\rhenry viii\rhenry vii\rc#\rc++\rcafe\rcafé\r")
   expect player.app.screen is :recite(_, [1, 0, 4, 3, 6, 5])
 }
@@ -190,11 +153,9 @@ test "a question says so if its answer has to be all that's between two items" {
 }
 
 test "there are no questions about an item that can go anywhere" {
-  var player = Player { ..Player(), app: app_with([deck.parse("a -> b\nc", "")]) }
+  var player = Player.with_list("a -> b\nc")
   expect player.press("\ra\rb\t{to_questions}").contains("nothing to ask")
 }
-
-const shop_without_sweeping = "{to_shop}\rdoor\ralarm\rlights\rtill\rcoffee\rsign\r\t"
 
 test "an answer that can go there but needn't is refused, and the question stays" {
   var player = Player()
@@ -233,7 +194,7 @@ test "Tab shows a right answer after a refusal, and clears it" {
 }
 
 test "an item that can go anywhere answers no question" {
-  var player = Player { ..Player(), app: app_with([deck.parse("Wash -> Rinse -> Dry\nHum", "")]) }
+  var player = Player.with_list("Wash -> Rinse -> Dry\nHum")
   player.press("\rhum\rwash\rdry\r\t{to_questions}")
   expect player.press("hum\r").contains("has to come before Rinse.")
   expect player.press("{erase}wash\rhum\r").contains("has to come after Rinse.")
@@ -272,13 +233,6 @@ test "the prompt can be seen below a question on a short screen" {
   }
 }
 
-fn Player.with_chain(steps: [Text], size: (Int, Int)) -> Player {
-  Player { app: app_with([deck.parse(steps.join(" -> "), "")]), session: ui.Session.new(size) }
-}
-
-// Whether all of `text` is in the panel, however it's wrapped.
-fn shows(screen: Str, text: Str) -> Bool { panel_lines(screen).join(" ").contains(text) }
-
 type Columns = Int where 40 <= it <= 120
 type Rows = Int where 8 <= it <= 40
 type ExtraWords = Int where 0 <= it <= 80
@@ -310,7 +264,7 @@ test "a refused answer is told which side is wanted, and stays in sight, on any 
   extra_words: ExtraWords,
 ) {
   var player =
-    Player.with_chain(["Ash", "Birch{" leaf".repeat(extra_words)} | Cedar"], (columns, rows))
+    Player.with_list("Ash -> Birch{" leaf".repeat(extra_words)} | Cedar", (columns, rows))
   screen = player.press("\rash\rcedar\t{to_questions}cedar\r")
   expect shows(screen, "What comes just before Birch") and shows(screen, "> cedar")
   expect shows(screen, "That can go there, but name one that has to come before Birch")
@@ -342,7 +296,7 @@ fn drawn_name(edit rng: random.Rng, tree: Str) -> Text {
 
 // Whether the panel has these in order, each of up to 25 columns whole and on one row. A longer one
 // needs just its start, unless the screen has room for anything that `drawn_name` gives.
-fn can_read(screen: Str, size: (Int, Int), texts: [Str]) -> Bool {
+fn can_read(screen: Str, size: ScreenSize, texts: [Str]) -> Bool {
   has_room = (size.0 - 6) * (size.1 - 16) >= 1200
   var rest = panel_lines(screen).join("").replace(" ", "")
   for text in texts {
@@ -360,12 +314,12 @@ test "each question, refusal and answer can be read, whatever the names and the 
   seed: u64,
 ) {
   var rng = random.new(seed)
-  size: (Int, Int) = (
+  size: ScreenSize = (
     [40, rng.between(40, 70), 120][rng.below(3)],
     [8, rng.between(8, 12), rng.between(8, 30)][rng.below(3)],
   )
   [ash, birch, cedar, elm, fir] = trees.map(tree => drawn_name(edit rng, tree)) else panic("five")
-  var player = Player.with_chain([ash, birch, cedar, "{elm}\n{fir}"], size)
+  var player = Player.with_list("{ash} -> {birch} -> {cedar} -> {elm}\n{fir}", size)
   player.press("\r{typing([ash, cedar, elm, fir])}\t{to_questions}")
   questions: List<(List<Str>, Str)> = [
     (["What comes", "just before", birch], ash),
@@ -441,8 +395,6 @@ test "while rows are out of line, one is in sight, whatever the timing of the ke
   }
 }
 
-fn Player.with_year(size: (Int, Int) = (100, 24)) -> Player { Player.with_chain(months, size) }
-
 // Returns the names that the study screen marks, and ends at the menu, whose count has to agree.
 fn Player.weak_names(edit self) -> List<Text> {
   @press(escape)
@@ -453,7 +405,7 @@ fn Player.weak_names(edit self) -> List<Text> {
 }
 
 test "what's misplaced or left out is weak, until it has been in order twice running" {
-  var player = Player.with_year()
+  var player = Player.with_chain(months)
   expect player.press(two_slips).contains("10 in order, 1 misplaced, 1 left out")
   expect player.weak_names() == ["March", "September"]
   player.press("\r{typing(months)}")
@@ -467,7 +419,7 @@ test "what's misplaced or left out is weak, until it has been in order twice run
 }
 
 test "replays, answers, and attempts that are abandoned or empty don't count" {
-  var player = Player.with_year()
+  var player = Player.with_chain(months)
   player.press(year_without("March") + escape)
   player.press(year_without("December"))
   expect player.press("rr{to_questions}june\r").contains("Not June.")
@@ -487,7 +439,7 @@ test "each list has its own weak items, which keep their requirements on the stu
 }
 
 test "a short round asks for the stretch around the first weak item, until that isn't weak" {
-  var player = Player.with_year()
+  var player = Player.with_chain(months)
   player.press(two_slips + escape)
   opening = player.press("w")
   expect shows(opening, "item 1 of 7 They start the list. Then comes August. >")
@@ -510,8 +462,8 @@ test "a short round asks for the stretch around the first weak item, until that 
 }
 
 test "a short round matches names in the whole list, and accepts any valid order" {
-  steps = "Wake -> Wash -> Dress -> Eat -> Pack | Wash up -> Lock -> Walk -> Ride -> Work"
-  var player = Player.with_chain([steps], (100, 24))
+  list = "Wake -> Wash -> Dress -> Eat -> Pack | Wash up -> Lock -> Walk -> Ride -> Work"
+  var player = Player.with_list(list)
   player.press("\rwake\rwash\rdress\reat\rwash up\rlock\rwalk\rride\rwork\r\t{escape}")
   expect shows(player.press("w"), "They follow Wash. Then comes Work.")
   screen = player.press("wash" + each("\r", "\t"))
@@ -524,13 +476,13 @@ test "a short round matches names in the whole list, and accepts any valid order
 }
 
 test "w is offered only if the list has weak items" {
-  var player = Player.with_year()
+  var player = Player.with_chain(months)
   screen = player.press(each("", "\r{typing(months)}"))
   expect not screen.contains("weak") and player.press("w") == screen
 }
 
 test "Up and Esc work in a short round, and Enter still starts the whole list" {
-  var player = Player.with_year()
+  var player = Player.with_chain(months)
   player.press(two_slips + escape)
   screen = player.press("wjanuary\rmay\r{up}")
   expect screen.contains("item 2 of 7") and not screen.contains("May")
@@ -539,7 +491,7 @@ test "Up and Esc work in a short round, and Enter still starts the whole list" {
 }
 
 test "a short round of a short list asks for all of it" {
-  var player = Player.with_chain(trees, (100, 24))
+  var player = Player.with_chain(trees)
   player.press("\rash\t{escape}")
   expect shows(player.press("w"), "item 1 of 5 They start the list. They end the list. >")
 }
@@ -561,7 +513,7 @@ test "a short round's count, neighbors and prompt are in sight on any screen" (
 }
 
 test "the smallest screen has room for w among its keys" {
-  var player = Player.with_year((40, 8))
+  var player = Player.with_chain(months, (40, 8))
   menu = player.press(two_slips + escape)
   expect menu.contains("w weak") and menu.contains("q quit")
   grade = player.press("w{typing(months[..7])}")
@@ -573,36 +525,22 @@ test "the warning that progress isn't saved is in sight on any screen" (
   rows: Rows,
 ) {
   course = Course.open(deck.parse(months.join(" -> "), ""), Slot { folder: none, list: "year" })
-  var player = Player { app: App([course]), session: ui.Session.new((columns, rows)) }
+  var player = Player.with_courses([course], (columns, rows))
   for keys in [two_slips, "\r", "\r\r", "r", escape] {
     expect player.press(keys).contains("Progress isn't being saved.")
   }
 }
 
-const shop_steps: List<Text> = [
-  "Unlock the door",
-  "Switch on the lights",
-  "Count the till",
-  "Empty the till",
-  "Switch off the lights",
-  "Lock the door",
-]
-
-const fits_several = "That fits more than one item. Type more of its name."
-
-fn Player.saying(steps: [Text]) -> Player {
-  var player = Player.with_chain(steps, (100, 24))
-  player.press("\r")
-  player
-}
+const shop_day = "Unlock the door -> Switch on the lights -> Count the till -> Empty the till"
+  + " -> Switch off the lights -> Lock the door"
 
 test "a repeated word is taken for the only item that's left with it" {
-  var player = Player.saying(shop_steps)
+  var player = Player.saying(shop_day)
   expect player.press("unlock\ron\rcount\rtill\rligths\rdoor\r").contains("All in order!")
 }
 
 test "an entry that's taken back counts as not said" {
-  var player = Player.saying(shop_steps)
+  var player = Player.saying(shop_day)
   refused = player.press("door\r")
   expect shows(refused, "item 1 of 6 {fits_several} > door")
   expect player.press("{erase}unlock\rdoor\r").contains("2  Lock the door")
@@ -610,36 +548,37 @@ test "an entry that's taken back counts as not said" {
 }
 
 test "what fits only items that were said is refused as the whole list has it" {
-  var player = Player.saying(shop_steps)
+  var player = Player.saying(shop_day)
   expect shows(player.press("unlock\runlock\r"), "You've already said Unlock the door. > unlock")
   screen = player.press("{erase}count\rempty\rtill\r")
   expect shows(screen, "{fits_several} > till") and screen.contains("item 4 of 6")
 }
 
 test "Tab takes the only item that's left, and an answer is matched against the whole list" {
-  var player = Player.saying(shop_steps)
+  var player = Player.saying(shop_day)
   expect player.press("unlock\ron\rcount\rtill\t").contains("4 in order, 2 left out")
   screen = player.press("{to_questions}lights\r")
   expect screen.contains("What comes") and shows(screen, "{fits_several} > lights")
 }
 
 test "a word is refused while it fits several of the rest" {
-  var player = Player.saying(["White wine", "Red wine", "Port wine"])
+  var player = Player.saying("White wine -> Red wine -> Port wine")
   expect shows(player.press("white\rwine\r"), "{fits_several} > wine")
   expect player.press("{erase}red\rwine\r").contains("All in order!")
 }
 
 test "a word of an item that was said isn't taken as a slip for another's" {
-  var player = Player.saying(["Grind the coffee", "Melt the toffee", "Serve"])
+  var player = Player.saying("Grind the coffee -> Melt the toffee -> Serve")
   expect shows(player.press("grind\rcoffee\r"), "You've already said Grind the coffee. > coffee")
   expect player.press("{erase}tofee\r").contains("2  Melt the toffee")
 }
 
 test "the items outside a short round count as not said" {
-  var player = Player.saying([
-    "Open the door", "Lights", "Count the till", "Sweep", "Serve", "Empty the till", "Mop", "Alarm",
-    "Lock the door",
-  ])
+  list = """
+    Open the door -> Lights -> Count the till -> Sweep -> Serve -> Empty the till -> Mop -> Alarm
+      -> Lock the door
+    """
+  var player = Player.saying(list)
   player.press("open\rcount\rsweep\rserve\rempty\rmop\ralarm\rlock\r\t{escape}")
   expect shows(player.press("w"), "item 1 of 7 They start the list. Then comes Alarm. >")
   expect shows(player.press("door\r"), "{fits_several} > door")
@@ -648,22 +587,14 @@ test "the items outside a short round count as not said" {
 }
 
 test "a full name that's said again is refused, though it fits the only item that's left" {
-  var player = Player.saying(["Green", "Dark green"])
+  var player = Player.saying("Green -> Dark green")
   screen = player.press("green\rgreen" + each("\r", "\t"))
   expect shows(screen, "You've already said Green. > green")
   expect player.press("{erase}dark\r").contains("All in order!")
 }
 
-const unknown = "That isn't on this list."
-
-// Leaves the prompt clear.
-fn Player.expect_refusal(edit self, typed: Str, refusal: Str) {
-  expect shows(@press("{typed}\r"), "{refusal} > {typed}")
-  @press(erase)
-}
-
 test "part of a number isn't taken for the whole" {
-  var player = Player.saying(["Add 2.5 ml", "Take 1,000 mg", "Add 1/2 cup", "Meet at 10:30"])
+  var player = Player.saying("Add 2.5 ml -> Take 1,000 mg -> Add 1/2 cup -> Meet at 10:30")
   for typed in ["add 5 ml", "add 25 ml", "take 1 mg", "2 cup", "meet at 30"] {
     player.expect_refusal(typed, unknown)
   }
@@ -672,21 +603,21 @@ test "part of a number isn't taken for the whole" {
 }
 
 test "a digit isn't forgiven as a slip" {
-  var player = Player.saying(["Open gate 1", "Sweep", "Open gate 2"])
+  var player = Player.saying("Open gate 1 -> Sweep -> Open gate 2")
   player.press("gate 1\r")
   for typed in ["gate1", "sweep1"] { player.expect_refusal(typed, unknown) }
   expect player.press("swep\rgtae 2\r").contains("All in order!")
 }
 
 test "one Roman numeral isn't a slip for another" {
-  var player = Player.saying(["Louis XVI", "Louis XVIII", "Henry VIII"])
+  var player = Player.saying("Louis XVI -> Louis XVIII -> Henry VIII")
   player.press("louis xvi\r")
   for typed in ["louis xvii", "henry iii"] { player.expect_refusal(typed, unknown) }
   expect player.press("luois xviii\rhenry\r").contains("All in order!")
 }
 
 test "a name without its hyphen is that item, as an entry and as an answer" {
-  var player = Player.saying(["T-shirt", "Shirt", "Sweater", "Coat"])
+  var player = Player.saying("T-shirt -> Shirt -> Sweater -> Coat")
   expect player.press("tshirt\rshirt\rsweater\rcoat\r").contains("All in order!")
   expect player.press("\rshirt\rsweater\rcoat\r\t{to_questions}").contains("just after T-shirt?")
   screen = player.press("shirt\r")
@@ -695,7 +626,7 @@ test "a name without its hyphen is that item, as an entry and as an answer" {
 }
 
 test "a hyphen or an apostrophe can be left out, and a word's parts still match" {
-  var player = Player.saying(["Turn on Wi-Fi", "Take an X-ray", "Don’t stir"])
+  var player = Player.saying("Turn on Wi-Fi -> Take an X-ray -> Don’t stir")
   expect player.press(each("wifi\rxray\rdont stir\r", "wi fi\rray\rdon't\r"))
     .contains("All in order!")
 }
@@ -708,7 +639,7 @@ test "a name that's said again with other punctuation is refused" {
     ("Green -> Dark green", "green", "green.", "Green"),
     ("Resign -> Re-sign", "resign", "resign", "Resign"),
   )
-  var player = Player.saying([list])
+  var player = Player.saying(list)
   player.press("{first}\r")
   player.expect_refusal(second, "You've already said {name}.")
 }
@@ -718,14 +649,12 @@ test "part of a said name, or one that another has whole, is still taken for wha
     ("Wash hands. -> Glove up. -> Wash and dry hands.", "wash hands\rglove\rhands\r"),
     ("Stop! -> Stop. -> Go", "stop!\rstop\rgo\r"),
   )
-  var player = Player.saying([list])
+  var player = Player.saying(list)
   expect player.press(keys).contains("All in order!")
 }
 
 // The rest of these tests play drawn lists by their keys, read the screen as a user would, and
 // judge what it says by trying every order.
-
-const trees: List<Text> = ["Ash", "Birch", "Cedar", "Elm", "Fir"]
 
 fn tree_named(name: Str) -> Item {
   trees.find_where(tree => tree == name) else panic("{name} is a tree")
@@ -738,10 +667,10 @@ fn playable_puzzle(seed: u64) -> Puzzle {
 }
 
 // Loads the puzzle's list from its text, after another list, and selects it.
-fn Player.with_list(puzzle: Puzzle) -> Player {
+fn Player.with_puzzle(puzzle: Puzzle) -> Player {
   lines = puzzle.precedence.stated.map(each => "{trees[each.first]} -> {trees[each.second]}")
   decks = [sample_decks()[0], deck.parse((trees + lines).join("\n"), "Trees")]
-  var player = Player { ..Player(), app: app_with(decks) }
+  var player = Player.with_decks(decks)
   player.press(down)
   player
 }
@@ -759,14 +688,6 @@ fn Player.settle(edit self) -> ignorable Text {
   }
 
   @press("")
-}
-
-// The lines inside the panel that aren't blank.
-fn panel_lines(screen: Str) -> List<Text> {
-  screen.lines().filter_map(line => {
-    inside = try (try line.strip_prefix("│")).strip_suffix("│")
-    if inside.is_blank() { none } else { "{inside.trim()}" }
-  })
 }
 
 // `column` is how far the mark is from the row's number.
@@ -791,7 +712,7 @@ fn shown_rows(screen: Str) -> List<ShownRow> {
 test "the review's counts, marks and notes are true of what was typed" (seed: u64) {
   puzzle = playable_puzzle(seed)
   (entries, orders) = (puzzle.entries, valid_orders(puzzle.precedence.stated))
-  var player = Player.with_list(puzzle)
+  var player = Player.with_puzzle(puzzle)
   player.say(entries)
   screen = player.wait(10)
 
@@ -874,7 +795,7 @@ test "the questions on the screen are about the marked rows, and are marked as t
 ) {
   puzzle = playable_puzzle(seed)
   orders = valid_orders(puzzle.precedence.stated)
-  var player = Player.with_list(puzzle), rng = random.new(seed)
+  var player = Player.with_puzzle(puzzle), rng = random.new(seed)
   marked =
     shown_rows(player.say(puzzle.entries)).filter(row => row.mark != "│").map(row => row.item)
   if marked.is_empty() { return }
@@ -952,7 +873,7 @@ fn is_true_as_worded(order: [Item], words: [Str], answer: Item) -> Bool {
 test "a question marks wrong just the answers that its words rule out" (seed: u64) {
   puzzle = playable_puzzle(seed)
   orders = valid_orders(puzzle.precedence.stated)
-  var player = Player.with_list(puzzle)
+  var player = Player.with_puzzle(puzzle)
   player.press("\r\t{to_questions}")
   :drill(drill) = copy player.app.screen else panic("everything was left out")
   for card in drill.waiting {
@@ -970,7 +891,7 @@ test "a question marks wrong just the answers that its words rule out" (seed: u6
 test "the order to study is a valid one, and is called the only one just when it is" (seed: u64) {
   puzzle = playable_puzzle(seed)
   orders = valid_orders(puzzle.precedence.stated)
-  var player = Player.with_list(puzzle)
+  var player = Player.with_puzzle(puzzle)
   lines = panel_lines(player.press("s"))
   expect (lines[0] == "This is the order.") == (orders.size == 1)
   expect orders.has(lines[1..].map(line => tree_named(line.words().list()[1])))
