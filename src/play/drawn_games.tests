@@ -5,7 +5,7 @@ import system { FakeDisk }
 import /src/deck
 import /src/models { Puzzle, always_precedes, fewest_moves, is_before, small_size, valid_orders }
 import /src/precedence { Item }
-import ./player { Player, down, erase, panel_lines, sample_decks, shows, to_questions, trees }
+import ./player { Player, down, has_to_come, panel_lines, sample_decks, to_questions, trees }
 
 with Fs, Disk, FileInfo, FileControl = FakeDisk.new()
 
@@ -166,10 +166,8 @@ test "the questions on the screen are about the marked rows, and are marked as t
     side = asking[1].trim_prefix("What comes just ").trim_suffix("?")
     for item, tree in trees {
       if not fits(orders, question, item) or is_right(orders, question, item) { continue }
-      screen = player.press("{tree}\r")
-      expect shows(screen, "That can go there, but name one that has to come {side}. > {tree}")
+      screen = player.expect_refusal(tree, has_to_come(side))
       expect panel_lines(screen)[..3] == asking[..3]
-      player.press(erase)
     }
 
     // Of the other answers, the first try is a guess, and the second is right.

@@ -1,6 +1,9 @@
 // Which item is entered for what's typed, and what's refused.
 import system { FakeDisk }
-import ./player { Player, erase, escape, fits_several, shows, to_questions, to_shop, unknown, up }
+import ./player {
+  Player, already_said, escape, fits_several, outside_round, shows, to_questions, to_shop, unknown,
+  up,
+}
 
 with Fs, Disk, FileInfo, FileControl = FakeDisk.new()
 
@@ -8,14 +11,11 @@ const shop_day = "Unlock the door -> Switch on the lights -> Count the till -> E
   + " -> Switch off the lights -> Lock the door"
 
 test "an entry that can't be taken is explained, and isn't counted" {
-  (typed, complaint) = each(
-    ("window", "isn't on this list"),
-    ("the", "more than one item"),
-    ("unlock", "already said Unlock the door"),
-  )
+  (typed, refusal) =
+    each(("window", unknown), ("the", fits_several), ("unlock", already_said("Unlock the door")))
   var player = Player()
-  screen = player.press("{to_shop}\rdoor\r\r{typed}" + each("\r", "\t"))
-  expect screen.contains(complaint) and screen.contains("item 2 of 7")
+  player.press("{to_shop}\rdoor\r\r")
+  expect player.expect_refusal(typed, refusal, key: each("\r", "\t")).contains("item 2 of 7")
 }
 
 test "names that are nearly the same are each taken as typed" {
@@ -32,36 +32,39 @@ test "a repeated word is taken for the only item that's left with it" {
 
 test "an entry that's taken back counts as not said" {
   var player = Player.saying(shop_day)
-  refused = player.press("door\r")
-  expect shows(refused, "item 1 of 6 {fits_several} > door")
-  expect player.press("{erase}unlock\rdoor\r").contains("2  Lock the door")
+  refused = player.expect_refusal("door", fits_several)
+  expect shows(refused, "item 1 of 6 {fits_several}")
+  expect player.press("unlock\rdoor\r").contains("2  Lock the door")
   expect player.press("{up}{up}door\r") == refused
 }
 
 test "what fits only items that were said is refused as the whole list has it" {
   var player = Player.saying(shop_day)
-  expect shows(player.press("unlock\runlock\r"), "You've already said Unlock the door. > unlock")
-  screen = player.press("{erase}count\rempty\rtill\r")
-  expect shows(screen, "{fits_several} > till") and screen.contains("item 4 of 6")
+  player.press("unlock\r")
+  player.expect_refusal("unlock", already_said("Unlock the door"))
+  player.press("count\rempty\r")
+  expect player.expect_refusal("till", fits_several).contains("item 4 of 6")
 }
 
 test "Tab takes the only item that's left, and an answer is matched against the whole list" {
   var player = Player.saying(shop_day)
   expect player.press("unlock\ron\rcount\rtill\t").contains("4 in order, 2 left out")
-  screen = player.press("{to_questions}lights\r")
-  expect screen.contains("What comes") and shows(screen, "{fits_several} > lights")
+  player.press(to_questions)
+  expect player.expect_refusal("lights", fits_several).contains("What comes")
 }
 
 test "a word is refused while it fits several of the rest" {
   var player = Player.saying("White wine -> Red wine -> Port wine")
-  expect shows(player.press("white\rwine\r"), "{fits_several} > wine")
-  expect player.press("{erase}red\rwine\r").contains("All in order!")
+  player.press("white\r")
+  player.expect_refusal("wine", fits_several)
+  expect player.press("red\rwine\r").contains("All in order!")
 }
 
 test "a word of an item that was said isn't taken as a slip for another's" {
   var player = Player.saying("Grind the coffee -> Melt the toffee -> Serve")
-  expect shows(player.press("grind\rcoffee\r"), "You've already said Grind the coffee. > coffee")
-  expect player.press("{erase}tofee\r").contains("2  Melt the toffee")
+  player.press("grind\r")
+  player.expect_refusal("coffee", already_said("Grind the coffee"))
+  expect player.press("tofee\r").contains("2  Melt the toffee")
 }
 
 test "the items outside a short round count as not said" {
@@ -72,16 +75,17 @@ test "the items outside a short round count as not said" {
   var player = Player.saying(list)
   player.press("open\rcount\rsweep\rserve\rempty\rmop\ralarm\rlock\r\t{escape}")
   expect shows(player.press("w"), "item 1 of 7 They start the list. Then comes Alarm. >")
-  expect shows(player.press("door\r"), "{fits_several} > door")
-  expect shows(player.press("{erase}open\rdoor\r"), "That's outside this round. > door")
-  expect player.press("{erase}lights\rcount\rsweep\rserve\rtill\rmop\r").contains("All in order!")
+  player.expect_refusal("door", fits_several)
+  player.press("open\r")
+  player.expect_refusal("door", outside_round)
+  expect player.press("lights\rcount\rsweep\rserve\rtill\rmop\r").contains("All in order!")
 }
 
 test "a full name that's said again is refused, though it fits the only item that's left" {
   var player = Player.saying("Green -> Dark green")
-  screen = player.press("green\rgreen" + each("\r", "\t"))
-  expect shows(screen, "You've already said Green. > green")
-  expect player.press("{erase}dark\r").contains("All in order!")
+  player.press("green\r")
+  player.expect_refusal("green", already_said("Green"), key: each("\r", "\t"))
+  expect player.press("dark\r").contains("All in order!")
 }
 
 test "part of a number isn't taken for the whole" {
@@ -132,7 +136,7 @@ test "a name that's said again with other punctuation is refused" {
   )
   var player = Player.saying(list)
   player.press("{first}\r")
-  player.expect_refusal(second, "You've already said {name}.")
+  player.expect_refusal(second, already_said(name))
 }
 
 test "part of a said name, or one that another has whole, is still taken for what's left" {

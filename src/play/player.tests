@@ -21,8 +21,15 @@ pub const neptune_first = "\rneptune\rmercury\rvenus\rearth\rmars\rjupiter\rsatu
 pub const to_shop = "{down}{down}"
 pub const shop_without_sweeping = "{to_shop}\rdoor\ralarm\rlights\rtill\rcoffee\rsign\r\t"
 
+// The refusals.
 pub const unknown = "That isn't on this list."
 pub const fits_several = "That fits more than one item. Type more of its name."
+pub const outside_round = "That's outside this round."
+
+pub fn already_said(name: Str) -> Text { "You've already said {name}." }
+
+// `side` is a phrase such as "before Rinse".
+pub fn has_to_come(side: Str) -> Text { "That can go there, but name one that has to come {side}." }
 
 pub const trees: List<Text> = ["Ash", "Birch", "Cedar", "Elm", "Fir"]
 
@@ -91,8 +98,16 @@ pub fn panel_lines(screen: Str) -> List<Text> {
 // Whether all of `text` is in the panel, however it's wrapped.
 pub fn shows(screen: Str, text: Str) -> Bool { panel_lines(screen).join(" ").contains(text) }
 
-// Leaves the prompt clear.
-pub fn Player.expect_refusal(edit self, typed: Str, refusal: Str) {
-  expect shows(@press("{typed}\r"), "{refusal} > {typed}")
+// Types the text and presses `key`. Returns the screen that has the refusal, and leaves the prompt
+// clear.
+pub fn Player.expect_refusal(
+  edit self,
+  typed: Str,
+  refusal: Str,
+  key: Str = "\r",
+) -> ignorable Text {
+  screen = @press(typed + key)
+  expect shows(screen, "{refusal} > {typed}")
   @press(erase)
+  screen
 }

@@ -1,6 +1,9 @@
 // The follow-up questions.
 import system { FakeDisk }
-import ./player { Player, erase, neptune_first, shop_without_sweeping, to_questions, to_shop }
+import ./player {
+  Player, fits_several, has_to_come, neptune_first, shop_without_sweeping, to_questions, to_shop,
+  unknown,
+}
 
 with Fs, Disk, FileInfo, FileControl = FakeDisk.new()
 
@@ -24,15 +27,14 @@ test "a miss shows the answer, which is gone when the question comes back" {
 
 test "an answer that names no item isn't a miss" {
   var player = Player()
-  screen = player.press("{neptune_first}{to_questions}pluto\r")
-  expect screen.contains("isn't on this list") and screen.contains("? → Neptune")
+  player.press("{neptune_first}{to_questions}")
+  expect player.expect_refusal("pluto", unknown).contains("? → Neptune")
 }
 
 test "an answer that fits several items isn't a miss" {
   var player = Player()
   player.press("{to_shop}\rsign\rdoor\ralarm\rlights\rtill\rsweep\rcoffee\r{to_questions}")
-  screen = player.press("the\r")
-  expect screen.contains("more than one item") and screen.contains("? → Flip the sign")
+  expect player.expect_refusal("the", fits_several).contains("? → Flip the sign")
 }
 
 test "an answer from another valid order is right" {
@@ -58,12 +60,8 @@ test "an answer that can go there but needn't is refused, and the question stays
   var player = Player()
   player.press("{shop_without_sweeping}{to_questions}")
   for answer in ["coffee", "till"] {
-    screen = player.press("{answer}\r")
-    expect screen.contains(
-      "That can go there, but name one that has to come before Sweep the floor."
-    )
+    screen = player.expect_refusal(answer, has_to_come("before Sweep the floor"))
     expect screen.contains("just before Sweep the floor?") and screen.contains("0 of 3 answered")
-    player.press(erase)
   }
 
   expect player.press("lights\r").contains("Right: Switch on the lights.")
@@ -74,9 +72,9 @@ test "a wrong answer sends its question to the back, and a refused one doesn't" 
   player.press("{shop_without_sweeping}{to_questions}")
   expect player.press("lights\r").contains("just after Sweep the floor?")
   expect player.press("door\r").contains("Not Unlock the door.")
-  expect player.press("\rcoffee\r")
-    .contains("name one that has to come after Switch on the lights.")
-  screen = player.press("{erase}till\r")
+  player.press("\r")
+  player.expect_refusal("coffee", has_to_come("after Switch on the lights"))
+  screen = player.press("till\r")
   expect screen.contains("2 of 3 answered") and screen.contains("just after Sweep the floor?")
   expect player.press("sign\r").contains("3 of 3 answered")
 }
@@ -93,8 +91,9 @@ test "Tab shows a right answer after a refusal, and clears it" {
 test "an item that can go anywhere answers no question" {
   var player = Player.with_list("Wash -> Rinse -> Dry\nHum")
   player.press("\rhum\rwash\rdry\r\t{to_questions}")
-  expect player.press("hum\r").contains("has to come before Rinse.")
-  expect player.press("{erase}wash\rhum\r").contains("has to come after Rinse.")
-  screen = player.press("{erase}dry\rhum\r")
+  player.expect_refusal("hum", has_to_come("before Rinse"))
+  player.press("wash\r")
+  player.expect_refusal("hum", has_to_come("after Rinse"))
+  screen = player.press("dry\rhum\r")
   expect screen.contains("directly between Wash and Dry?") and screen.contains("Not Hum.")
 }

@@ -7,8 +7,8 @@ import /src/deck
 import /src/store { Slot }
 import /src/year { months, two_slips, typing, year_without }
 import ./player {
-  Player, ScreenSize, down, erase, escape, fits_several, neptune_first, panel_lines, shows,
-  to_questions, to_shop, trees, unknown, up,
+  Player, ScreenSize, down, erase, escape, fits_several, neptune_first, outside_round, panel_lines,
+  shows, to_questions, to_shop, trees, unknown, up,
 }
 
 with Fs, Disk, FileInfo, FileControl = FakeDisk.new()
@@ -42,10 +42,9 @@ test "a short screen shows the latest entries" {
 
 test "the prompt can be seen below a question on a short screen" {
   var player = Player((80, 12))
-  screen = player.press("{neptune_first}{to_questions}uranus\rpluto\r")
-  for text in ["just after Uranus?", "Right: Uranus.", "isn't on this list", "> pluto"] {
-    expect screen.contains(text)
-  }
+  player.press("{neptune_first}{to_questions}uranus\r")
+  screen = player.expect_refusal("pluto", unknown)
+  expect screen.contains("just after Uranus?") and screen.contains("Right: Uranus.")
 }
 
 test "what's typed and its refusal are always in sight, and so are a question and its answer if they fit" (
@@ -58,9 +57,8 @@ test "what's typed and its refusal are always in sight, and so are a question an
 
   // The recital, and then a question of each kind.
   for keys in ["\rash\rcedar\relm\r", "fir\t{to_questions}", "ash\r", "cedar\r"] {
-    screen = player.press("{keys}oak\r")
-    expect shows(screen, "That isn't on this list. > oak")
-    player.press(erase)
+    player.press(keys)
+    player.expect_refusal("oak", unknown)
   }
 
   if extra_words == 0 and rows >= 10 or extra_words <= 40 and columns >= 80 and rows >= 24 {
@@ -87,8 +85,9 @@ test "the smallest screen has a question's items, and the answer after Tab" {
   (door, alarm, lights) = ("Unlock the door", "Turn off the alarm", "Switch on the lights")
   second = player.press("\t")
   for text in [alarm, lights] { expect second.contains(text) }
-  refused = player.press("\rzzz\r")
-  for text in [door, lights, unknown, "> zzz"] { expect refused.contains(text) }
+  player.press("\r")
+  refused = player.expect_refusal("zzz", unknown)
+  for text in [door, lights, unknown] { expect refused.contains(text) }
   third = player.press("\t")
   for text in [door, alarm, lights] { expect third.contains(text) }
 }
@@ -150,9 +149,9 @@ test "each question, refusal and answer can be read, whatever the names and the 
         continue
       }
 
-      expect can_read(player.press("zzz\r"), size, question + [unknown, "> zzz"])
+      expect can_read(player.expect_refusal("zzz", unknown), size, question + [unknown])
       if answer != birch {
-        screen = player.press("{erase}{fir}\r")
+        screen = player.press("{fir}\r")
         expect can_read(screen, size, question + ["That can go there", ">"])
         expect shows(screen, "but name one that has to come")
       }
@@ -222,10 +221,8 @@ test "a short round's count, neighbors and prompt are in sight on any screen" (
   player.press(year_without("May") + escape)
   screen = player.press("wmarch\rapril\r")
   if extra_words == 0 { expect screen.contains("2  April") }
-  refused = player.press("january\r")
-  for text in ["item 3 of 7", "follow February", "comes October", "outside this round. > january"] {
-    expect shows(refused, text)
-  }
+  refused = player.expect_refusal("january", outside_round)
+  for text in ["item 3 of 7", "follow February", "comes October"] { expect shows(refused, text) }
 }
 
 test "the smallest screen has room for w among its keys" {

@@ -2,7 +2,7 @@
 import system { FakeDisk }
 import /src/year { marked_weak, months, two_slips, typing, year_without }
 import ./player {
-  Player, erase, escape, panel_lines, shop_without_sweeping, shows, to_questions, trees, up,
+  Player, escape, outside_round, panel_lines, shop_without_sweeping, shows, to_questions, trees, up,
 }
 
 with Fs, Disk, FileInfo, FileControl = FakeDisk.new()
@@ -62,8 +62,8 @@ test "a short round asks for the stretch around the first weak item, until that 
   expect player.weak_names() == ["September"]
 
   expect shows(player.press("w"), "item 1 of 7 They follow May. They end the list. >")
-  expect shows(player.press("may\r"), "That's outside this round. > may")
-  screen = player.press("{erase}{typing(months[6..])}\t")
+  player.expect_refusal("may", outside_round)
+  screen = player.press("{typing(months[6..])}\t")
   expect screen.contains("6 in order, 1 left out")
   expect months.filter(month => screen.contains(month)) == months[5..]
   expect player.press(to_questions).contains("What comes just before June?")
@@ -78,10 +78,9 @@ test "a short round matches names in the whole list, and accepts any valid order
   var player = Player.with_list(list)
   player.press("\rwake\rwash\rdress\reat\rwash up\rlock\rwalk\rride\rwork\r\t{escape}")
   expect shows(player.press("w"), "They follow Wash. Then comes Work.")
-  screen = player.press("wash" + each("\r", "\t"))
-  expect screen.contains("outside this round") and screen.contains("item 1 of 7")
-  expect player.press("{erase}dress\reat\rwash up\rpack\rlock\rwalk\rride\r")
-    .contains("All in order!")
+  screen = player.expect_refusal("wash", outside_round, key: each("\r", "\t"))
+  expect screen.contains("item 1 of 7")
+  expect player.press("dress\reat\rwash up\rpack\rlock\rwalk\rride\r").contains("All in order!")
   expect player.press("wride\rdress\reat\rpack\rwash up\rlock\rwalk\r")
     .contains("6 in order, 1 misplaced")
   expect player.weak_names() == ["Ride"]
