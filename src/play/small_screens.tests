@@ -47,7 +47,7 @@ test "the prompt can be seen below a question on a short screen" {
   expect screen.contains("just after Uranus?") and screen.contains("Right: Uranus.")
 }
 
-test "what's typed and its refusal are always in sight, and so are a question and its answer if they fit" (
+test "what's typed and its refusal are in sight at every prompt, on any screen" (
   columns: Columns,
   rows: Rows,
   extra_words: ExtraWords,
@@ -60,11 +60,21 @@ test "what's typed and its refusal are always in sight, and so are a question an
     player.press(keys)
     player.expect_refusal("oak", unknown)
   }
+}
 
-  if extra_words == 0 and rows >= 10 or extra_words <= 40 and columns >= 80 and rows >= 24 {
-    expect shows(player.press(""), "What comes directly between {steps[0]} and {steps[2]}?")
-    expect shows(player.press("elm\r"), "→ {steps[1]}")
-  }
+test "where there's room, the longest question is whole, and its answer is shown in the chain" (
+  columns: Columns,
+  rows: Rows,
+  extra_words: ExtraWords,
+) {
+  // One word needs 10 rows, and up to 40 more need 80 by 24.
+  (leaves, min_columns, min_rows) = each((0, 40, 10), (extra_words / 2, 80, 24))
+  steps = trees.map(tree => tree + " leaf".repeat(leaves))
+  var player = Player.with_chain(steps, (max(columns, min_columns), max(rows, min_rows)))
+  screen = player.press("\rash\rcedar\relm\rfir\t{to_questions}ash\rcedar\r")
+  question = "What comes directly between {steps[0]} and {steps[2]}?"
+  expect shows(screen, question) and shows(player.expect_refusal("oak", unknown), question)
+  expect shows(player.press("elm\r"), "→ {steps[1]}")
 }
 
 test "a refused answer is told which side is wanted, and stays in sight, on any screen" (
