@@ -75,6 +75,13 @@ test "a missing file is reported" {
   expect main() == 1 and Stderr.bytes == "say-them: lost.txt: no such file or folder\n"
 }
 
+test "a file that isn't UTF-8 is rejected" {
+  run_as_written()
+  Env.arguments = ["l.txt"]
+  Fs.files["l.txt"] = concat(["Caf", [0xe9], " -> Tea"])
+  expect main() == 1 and Stderr.bytes == "say-them: l.txt: it isn't UTF-8 text\n"
+}
+
 test "one rejected file stops the program, wherever it's named" {
   run_as_written()
   (contents, complaint) = each(

@@ -1,5 +1,6 @@
 // These tests run the real main, often several times, on a simulated machine.
 import file_details
+import io
 import sim
 import extra/tui
 import server/scenarios {
@@ -153,6 +154,16 @@ test "a run that was opened while an item was out doesn't erase its progress" wi
   })
 }
 
+test "a renamed file has no progress, until it's renamed back" with scenarios {
+  with_machine(() => {
+    play_edited(with_rinse, "\rrinse\rwash\rdry\r")
+    main_host().run_function(() => io.rename("wash.txt", "moved.txt"))
+    expect screen(open("moved.txt")).contains("3 items, 2 requirements")
+    main_host().run_function(() => io.rename("moved.txt", "wash.txt"))
+    expect screen(open("wash.txt")).contains("3 items, 1 weak")
+  })
+}
+
 test "each sample has its own progress, and a file that's named twice has one" with scenarios {
   with_machine(() => {
     press(open(""), "\rmercury\t")
@@ -214,6 +225,23 @@ test "damage during a run is left alone too, and doesn't stop another list" with
     expect screen(run).contains("{warning} for: year.txt ")
     expect not press(run, "\x1b[B\rwash\t").contains(warning)
     expect weak_names(open("wash.txt")) == ["Dry"]
+  })
+}
+
+test "once damaged progress is deleted, the next grade saves the earlier one too" with scenarios {
+  with_machine(() => {
+    play_edited(with_rinse, "\rwash\rrinse\rdry\r")
+    path = saved_files()[0]
+    write_file(path, "junk")
+    run = open("wash.txt")
+    first = press(run, "\rrinse\rwash\rdry\r")
+    expect first.contains("2 in order, 1 misplaced") and first.contains(warning)
+    _ = main_host().edit_disk(disk => disk.files.swap_remove(path))
+    to_menu(run)
+    second = press(run, "\rwash\rrinse\rdry\r")
+    expect second.contains("All in order!") and not second.contains(warning)
+    next = open("wash.txt")
+    expect screen(next).contains("3 items, 1 weak") and weak_names(next) == ["Rinse"]
   })
 }
 

@@ -11,6 +11,17 @@ test "the menu names the lists without giving their items away" {
   expect not screen.contains("Mercury")
 }
 
+test "numbering, quotes and unknown arrows mean nothing in a list, and #FF0000 starts a comment" {
+  (list, counts) = each(
+    ("1. Wash -> Rinse\n2. Rinse -> Dry", "4 items, 2 requirements"),
+    (`Run "ls | wc" -> Quit`, "3 items, 2 requirements"),
+    ("Wash => Rinse -> Dry", "2 items, 1 requirement"),
+    ("#FF0000 -> #00FF00\nWash -> Dry", "2 items, 1 requirement"),
+  )
+  var player = Player.with_list(list)
+  expect player.press("").contains(counts)
+}
+
 test "studying shows the order, and Esc goes back" {
   var player = Player()
   screen = player.press("s")

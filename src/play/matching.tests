@@ -147,3 +147,20 @@ test "part of a said name, or one that another has whole, is still taken for wha
   var player = Player.saying(list)
   expect player.press(keys).contains("All in order!")
 }
+
+test "a number's sign can be left out, but its point can't" {
+  var player = Player.saying("Chill to -5 -> Use No.5 -> Add .5 ml")
+  player.expect_refusal("5", fits_several)
+  player.expect_refusal("+5", unknown)
+  expect player.press("chill 5\r").contains("1  Chill to -5")
+  expect player.press("5\r").contains("2  Use No.5")
+  player.expect_refusal("add 5", unknown)
+  expect player.press(".5\r").contains("All in order!")
+}
+
+test "a number in words and a symbol can be wrong, but an item has no other name" {
+  var player = Player.saying("Sixth floor -> Cut the 🔵 wire -> Switch on the lights")
+  expect player.press("sixty\r🔴 wire\r").contains("item 3 of 3")
+  player.expect_refusal("turn on the lights", unknown)
+  expect player.press("lights\r").contains("All in order!")
+}

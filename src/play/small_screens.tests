@@ -102,6 +102,17 @@ test "the smallest screen has a question's items, and the answer after Tab" {
   for text in [door, alarm, lights] { expect third.contains(text) }
 }
 
+test "a question that's short of rows loses its chain, then the last Right, and then the count" {
+  rows = each(8..=11)
+  var player = Player((40, rows))
+  player.press("{to_shop}\runlock\rlights\rtill\rsweep\rcoffee\rsign\r\t{to_questions}")
+  screen = player.press("unlock\rlights\r")
+  expect screen.contains("→") == (rows == 11)
+  expect screen.contains("Right") == (rows >= 9)
+  expect screen.contains("2 of 3 answered")
+  expect player.expect_refusal("zzz", unknown).contains("2 of 3 answered") == (rows >= 9)
+}
+
 // Most are about 25 columns wide. They differ in where a row could break.
 fn drawn_name(edit rng: random.Rng, tree: Str) -> Text {
   width = [0, 25, 25, rng.between(8, 40), rng.between(26, 300)][rng.below(5)]

@@ -86,6 +86,15 @@ test "a short round matches names in the whole list, and accepts any valid order
   expect player.weak_names() == ["Ride"]
 }
 
+test "a short round that cuts through a group refuses the rest of that group" {
+  group = "Open | Sweep | Mop | Dust | Wipe | Stock | Count | Polish | Water"
+  var player = Player.with_list("{group} -> Prepare -> Cook")
+  player.press("\ropen\rsweep\rmop\rdust\rstock\rcount\rpolish\rwater\rprepare\rcook\r\t{escape}")
+  expect shows(player.press("w"), "They follow Sweep. Then comes Prepare.")
+  player.expect_refusal("open", outside_round)
+  expect player.press("water\rpolish\rcount\rstock\rwipe\rdust\rmop\r").contains("All in order!")
+}
+
 test "w is offered only if the list has weak items" {
   var player = Player.with_chain(months)
   screen = player.press(each("", "\r{typing(months)}"))
