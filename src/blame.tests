@@ -1,6 +1,7 @@
 import random
 import ./models {
-  Puzzle, Shape, SmallItem, branching, chain, closure, fewest_moves, requirements_of, valid_orders,
+  Puzzle, Shape, SmallItem, all_items, branching, chain, closure, fewest_moves, requirements_of,
+  valid_orders,
 }
 import ./precedence { Requirement }
 
@@ -30,7 +31,7 @@ test "the entry with the most clashes may be one that stays" {
 }
 
 test "a long list said backward keeps one entry" {
-  entries = List.filled_by(300, at => Item(299 - at))
+  entries = all_items(300).reversed()
   expect staying(Precedence.new(300, chain(300)), entries) == [299]
 }
 
@@ -99,7 +100,7 @@ test "it's right for every way that up to six entries can clash" {
   size = each(0..7)
   patterns = clash_patterns(size)
   expect patterns.size == [1, 1, 2, 7, 40, 357, 4824][size]  // the naturally labeled posets
-  entries = List.filled_by(size, item => Item(item))
+  entries = all_items(size)
   for requirements in patterns {
     expect staying(Precedence.new(size, requirements), entries)
       == staying_by_trial(size, requirements, entries)
@@ -107,7 +108,7 @@ test "it's right for every way that up to six entries can clash" {
 }
 
 test "on a dozen items with branches, it agrees with trying every set" (seed: u64) {
-  var rng = random.new(seed), entries = List.filled_by(12, item => Item(item))
+  var rng = random.new(seed), entries = all_items(12)
   for shape in Shape.all {
     requirements = branching(edit rng, shape, 12)
     rng.shuffle(edit entries)
@@ -151,6 +152,6 @@ test "it undoes a long run of wrong guesses about which entries to pair" {
   var pairs = List<(Item, Item)>()
   for at in 0..half - 1 { pairs.extend([(half + at, at), (half + at + 1, at)]) }
   pairs.push((half, half - 1))
-  entries = List.filled_by(2 * half, item => Item(item))
+  entries = all_items(2 * half)
   expect blamed(Precedence.new(2 * half, requirements_of(pairs)), entries) == entries[..half]
 }

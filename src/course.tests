@@ -2,7 +2,7 @@ import random
 import system { FakeDisk }
 import tasks
 import ./deck
-import ./models { grade_whole }
+import ./models { all_items, grade_whole }
 import ./year { months }
 
 with Fs, Disk, FileInfo, FileControl = FakeDisk.new()
@@ -13,7 +13,7 @@ fn open_year(listed: [Text] = months) -> Course {
 
 // The rule, worked out from every attempt that there has been.
 fn weak_after(history: [Grade]) -> Set<Item> {
-  Set.of(List.filled_by(months.size, item => Item(item)).filter(item => {
+  Set.of(all_items(months.size).filter(item => {
     counted = history.filter(grade => grade.round.asked.has(item) and not grade.entries.is_empty())
     counted.last_items(2).any(grade => grade.troublesome().has(item))
   }))

@@ -1,5 +1,5 @@
 import random
-import ./models { closure }
+import ./models { all_items, closure, pick }
 
 fn stated(text: Str) -> Text {
   deck = parse(text, "")
@@ -165,24 +165,27 @@ type Writer {
   statements: List<Statement> = [],
 }
 
-fn Writer.pick(edit self, choices: [Text]) -> Text { choices[@rng.below(choices.size)] }
-
 fn Writer.write(edit self, text: Str) {
-  padding = @pick(["", " ", "\t ", "\u{a0}"])
+  padding = pick(edit @rng, ["", " ", "\t ", "\u{a0}"])
   @lines[@lines.size - 1].add(padding + text)
 }
 
 fn Writer.write_arrow(edit self) {
   if @rng.chance(0.3) { return @write("→") }
   var arrow: Text = if @lines[@lines.size - 1].ends_with("-") { " " } else { "" }
-  for _ in 0..=@rng.below(4) { arrow.add(@pick(["-", "\u{2010}", "\u{2011}", "–", "—"])) }
+  for _ in 0..=@rng.below(4) {
+    arrow.add(pick(edit @rng, ["-", "\u{2010}", "\u{2011}", "–", "—"]))
+  }
+
   @write("{arrow}>")
 }
 
 fn Writer.start_line(edit self) {
   while @rng.chance(0.3) {
     has_title = @lines.any(line => title_lines.has(line))
-    @lines.push(@pick(if has_title { skipped_lines } else { skipped_lines + title_lines }))
+    @lines.push(
+      pick(edit @rng, if has_title { skipped_lines } else { skipped_lines + title_lines })
+    )
   }
 
   @lines.push("")
@@ -203,7 +206,7 @@ fn Writer.write_chain(edit self, groups: [List<Item>]) {
 
     for position, row in group {
       if position > 0 { @write("|") }
-      spelling = @pick(spellings[row])
+      spelling = pick(edit @rng, spellings[row])
       @write(spelling)
       _ = @shown.get_or_insert(
         row,
@@ -215,7 +218,7 @@ fn Writer.write_chain(edit self, groups: [List<Item>]) {
 
 // Most chains follow one hidden order, so that only some files have a circle.
 fn written(seed: u64) -> Writer {
-  var rng = random.new(seed), order = List.filled_by(spellings.size, row => Item(row))
+  var rng = random.new(seed), order = all_items(spellings.size)
   rng.shuffle(edit order)
   var writer = Writer { rng: random.new(rng.next()) }
   has_arrows = rng.chance(0.95)
@@ -234,8 +237,8 @@ fn written(seed: u64) -> Writer {
 }
 
 fn Writer.text(edit self) -> Text {
-  ending = @pick(["\n", "\r\n"])
-  @pick(["", "\u{feff}"]) + @lines.join(ending) + @pick(["", ending])
+  ending = pick(edit @rng, ["\n", "\r\n"])
+  pick(edit @rng, ["", "\u{feff}"]) + @lines.join(ending) + pick(edit @rng, ["", ending])
 }
 
 fn Writer.has_circle(self) -> Bool {
@@ -286,13 +289,15 @@ fn Writer.pick_line_of_items(edit self) -> Int {
   listing = List
     .filled_by(@lines.size, at => at)
     .filter(at => not (skipped_lines + title_lines).has(@lines[at]))
-  listing[@rng.below(listing.size)]
+  pick(edit @rng, listing)
 }
 
 test "a mark with no item after it is reported on its own line" (seed: u64) {
   var writer = written(seed)
   at = writer.pick_line_of_items()
-  writer.lines[at].add(writer.pick([" ->", " —->", "→ ", "|", " -> -> C", "| | C", " -> | C"]))
+  writer.lines[at].add(pick(edit writer.rng, [
+    " ->", " —->", "→ ", "|", " -> -> C", "| | C", " -> | C",
+  ]))
   expect parse(writer.text(), "") fails :missing_item(line) and line == at + 1
 }
 
@@ -305,7 +310,7 @@ test "a # that stands alone anywhere among a line's items is reported, and no ot
   cut = 1 + writer.rng.below(words.size)
   (head, tail) = (words[..cut].join(" "), words[cut..].join(" "))
   gaps: List<Text> = ["", " ", "\t", "\u{a0}"]
-  mark = writer.pick(["#", "\u{200b}#", "#\u{200b}"])
+  mark = pick(edit writer.rng, ["#", "\u{200b}#", "#\u{200b}"])
   for before in gaps {
     for after in gaps {
       writer.lines[at] = "{head}{before}{mark}{after}{tail}"
@@ -323,7 +328,7 @@ test "a line that starts with # is reported if a digit comes next, and else chan
   at = writer.rng.below(writer.lines.size + 1)
   writer.lines.insert(at, "")
   original = writer.text()
-  start = writer.pick(["#", " \t#", "\u{200b}#\u{200b}"])
+  start = pick(edit writer.rng, ["#", " \t#", "\u{200b}#\u{200b}"])
   for next in "0123456789/: \t#-a²٣".chars {
     writer.lines[at] = "{start}{next} C -> #2 Rinse"
     if next is '0'..='9' {
@@ -338,7 +343,7 @@ test "a line that starts with # is reported if a digit comes next, and else chan
 test "of any titles on any lines, the second is reported along with the first" (seed: u64) {
   var writer = written(seed)
   for _ in 0..2 {
-    writer.lines.insert(writer.rng.below(writer.lines.size + 1), writer.pick(title_lines))
+    writer.lines.insert(writer.rng.below(writer.lines.size + 1), pick(edit writer.rng, title_lines))
   }
 
   titles = List
@@ -361,7 +366,7 @@ test "characters that can't be seen don't change what a file says" (seed: u64) {
   ]
   var writer = written(seed), pasted = ""
   original = writer.lines.join("\n")
-  extra = writer.pick(invisible)
+  extra = pick(edit writer.rng, invisible)
   for char in original.chars {
     pasted.push_char(char)
 

@@ -1,4 +1,5 @@
-// Slow, plain answers for small lists, found by trying every order.
+// What many tests share: ways to make and draw lists, and slow, plain answers for small ones, found
+// by trying every order.
 import random
 import ./grade { Grade }
 import ./precedence { Item, Precedence, Requirement }
@@ -6,6 +7,11 @@ import ./round { Round }
 
 pub const small_size = 5
 pub type SmallItem = Int where 0 <= it < small_size
+
+// Every item of a list of that size, in the order of their numbers.
+pub fn all_items(size: Size) -> List<Item> { List.filled_by(size, item => Item(item)) }
+
+pub fn pick<T: Copy>(edit rng: random.Rng, choices: [T]) -> T { choices[rng.below(choices.size)] }
 
 pub fn requirements_of(pairs: [(Item, Item)]) -> List<Requirement> {
   pairs.map(((first, second)) => Requirement { first, second })
@@ -52,7 +58,7 @@ pub fn valid_orders(requirements: [Requirement]) -> List<List<Item>> {
 pub data Puzzle { precedence: Precedence, entries: List<Item> }
 
 pub fn Puzzle.new(seed: u64) -> Puzzle {
-  var rng = random.new(seed), items = List.filled_by(small_size, item => Item(item))
+  var rng = random.new(seed), items = all_items(small_size)
   rng.shuffle(edit items)
   density = rng.float()
   var requirements = List<Requirement>()
@@ -70,7 +76,7 @@ pub fn Puzzle.new(seed: u64) -> Puzzle {
 // The puzzle's entries, graded in a round that asks for any stretch of any valid order.
 pub fn Puzzle.grade_stretch(self, seed: u64) -> Grade {
   var rng = random.new(~seed)
-  order = rng.choice(valid_orders(@precedence.stated)) else panic("a puzzle has no circle")
+  order = pick(edit rng, valid_orders(@precedence.stated))
   size = 1 + rng.below(small_size)
   start = rng.below(small_size - size + 1)
   asked = order[start..start + size]
@@ -104,7 +110,7 @@ pub fn fewest_moves(orders: [List<Item>], entries: [Item]) -> Int {
 pub type Shape = tangle | braid | stages | strands
 
 pub fn branching(edit rng: random.Rng, shape: Shape, size: Size) -> List<Requirement> {
-  var items = List.filled_by(size, item => Item(item))
+  var items = all_items(size)
   rng.shuffle(edit items)
   width = 2 + rng.below(size / 3 + 1)
   density = 0.1 + 0.9 * rng.float()

@@ -1,4 +1,5 @@
 import random
+import ./models { all_items, pick }
 
 const steps: List<Text> = ["Unlock the door", "Turn off the alarm", "Turn on the lights", "Café"]
 
@@ -217,7 +218,7 @@ test "the full name of an item that was said isn't taken for one that's left" {
 fn find_entry_plainly(names: [Text], typed: Str, said: [Item]) -> Match {
   in_whole = find_plainly(names, typed)
   if said.any(item => names[item] == typed) { return in_whole }
-  rest = List.filled_by(names.size, item => Item(item)).filter(item => not said.has(item))
+  rest = all_items(names.size).filter(item => not said.has(item))
   :one(at) = find_plainly(rest.map(item => names[item]), typed) else return in_whole
   is_whole = names.map(name => is_plainly_whole(name, typed))
   if is_whole.has(true) and not is_whole[rest[at]] { return in_whole }
@@ -229,7 +230,7 @@ test "at any point in an attempt, an entry is matched against the rest" (seed: u
   var rng = random.new(seed)
   start = rng.below(near_words.size)
   names = near_names(edit rng, start)
-  var order = List.filled_by(names.size, item => Item(item))
+  var order = all_items(names.size)
   rng.shuffle(edit order)
   for _ in 0..20 {
     (typed, said) = (near_name(edit rng, start), order[..rng.below(order.size)])
@@ -315,10 +316,8 @@ test "a number is taken only for an item that has that very number, and finds th
   rng.shuffle(edit shuffled)
   groups = shuffled[..8].chunks(2).map(pair => pair.first_items(rng.between(1, 2)))
   (gaps, endings) = ([" ", ", ", ": ", " / ", ";", "-", "'", "... "], ["", ".", ",", "!"])
-  names = groups.map(
-    group => "Dose {group.join(gaps[rng.below(gaps.size)])}{endings[rng.below(endings.size)]}"
-  )
-  said = List.filled_by(names.size, item => Item(item)).filter(_ => rng.chance(0.3))
+  names = groups.map(group => "Dose {group.join(pick(edit rng, gaps))}{pick(edit rng, endings)}")
+  said = all_items(names.size).filter(_ => rng.chance(0.3))
   for number in numbers {
     expected: Match = if groups.find_where(group => group.has(number)) is some(item) {
       :one(item)
@@ -368,8 +367,6 @@ const joinable_words: List<Text> = [
   "10", "c#",
 ]
 
-fn pick(edit rng: random.Rng, choices: [Str]) -> Text { choices[rng.below(choices.size)] }
-
 fn punctuated(edit rng: random.Rng, plain: [Text]) -> Text {
   plain
     .map(word => {
@@ -386,11 +383,11 @@ test "a whole name is that item however either is punctuated, and whatever has b
   seed: u64,
 ) {
   var rng = random.new(seed)
-  plain = List.filled_by(rng.between(1, 3), _ => joinable_words[rng.below(joinable_words.size)])
+  plain = List.filled_by(rng.between(1, 3), _ => pick(edit rng, joinable_words))
   for _ in 0..20 {
     (name, typed) = (punctuated(edit rng, plain), punctuated(edit rng, plain))
     names: List<Text> = ["{typed} again", name, "Then {name}", "{typed} 🔴"]
-    said = List.filled_by(names.size, item => Item(item)).filter(_ => rng.chance(0.5))
+    said = all_items(names.size).filter(_ => rng.chance(0.5))
     expect find(names, typed, said) == :one(1)
   }
 }

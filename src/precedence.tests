@@ -1,6 +1,6 @@
 import random
 import ./models {
-  Shape, SmallItem, branching, chain, is_before, requirements_of, small_size, valid_orders,
+  Shape, SmallItem, branching, chain, is_before, pick, requirements_of, small_size, valid_orders,
 }
 
 test "a requirement carries through the items in between" {
@@ -53,7 +53,9 @@ fn distance(size: Size, requirements: [Requirement], from: Item, to: Item) -> In
 
 test "the circle is the shortest through the first requirement that closes any" (seed: u64) {
   size = 12
-  var rng = random.new(seed), requirements = branching(edit rng, Shape.all[seed % 4], size)
+  var rng = random.new(seed)
+  shape = pick(edit rng, Shape.all)
+  var requirements = branching(edit rng, shape, size)
   for _ in 0..4 {
     first = rng.below(size)
     second = (first + rng.between(1, size - 1)) % size

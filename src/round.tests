@@ -1,3 +1,5 @@
+import ./models { all_items }
+
 test "a short round starts two before the weak item, and slides to fit" {
   (size, weak_at, first, last) = each(
     (12, 0, 0, 6),
@@ -9,7 +11,7 @@ test "a short round starts two before the weak item, and slides to fit" {
     (7, 6, 0, 6),
     (1, 0, 0, 0),
   )
-  order = List.filled_by(size, at => Item(size - 1 - at))
+  order = all_items(size).reversed()
   round = Round.short(order, weak_at)
   expect round.asked == order[first..last + 1]
   expect round.before + round.asked + round.after == order

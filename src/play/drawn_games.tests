@@ -3,7 +3,9 @@
 import random
 import system { FakeDisk }
 import /src/deck
-import /src/models { Puzzle, always_precedes, fewest_moves, is_before, small_size, valid_orders }
+import /src/models {
+  Puzzle, all_items, always_precedes, fewest_moves, is_before, pick, small_size, valid_orders,
+}
 import /src/precedence { Item }
 import ./player { Player, down, has_to_come, panel_lines, sample_decks, to_questions, trees }
 
@@ -171,13 +173,11 @@ test "the questions on the screen are about the marked rows, and are marked as t
     }
 
     // Of the other answers, the first try is a guess, and the second is right.
-    choices = List
-      .filled_by(small_size, item => item)
-      .filter(
-        item => is_right(orders, question, item)
-          or not (missed.has(question) or fits(orders, question, item))
-      )
-    answer = rng.choice(choices) else panic("the question has an answer")
+    choices = all_items(small_size).filter(
+      item => is_right(orders, question, item)
+        or not (missed.has(question) or fits(orders, question, item))
+    )
+    answer = pick(edit rng, choices)
     screen = player.press("{trees[answer]}\r")
     if is_right(orders, question, answer) {
       answered.push(question)

@@ -4,6 +4,7 @@ import system { FakeDisk }
 import unicode
 import /src/course { Course }
 import /src/deck
+import /src/models { pick }
 import /src/store { Slot }
 import /src/year { months, two_slips, typing, year_without }
 import ./player {
@@ -115,8 +116,8 @@ test "a question that's short of rows loses its chain, then the last Right, and 
 
 // Most are about 25 columns wide. They differ in where a row could break.
 fn drawn_name(edit rng: random.Rng, tree: Str) -> Text {
-  width = [0, 25, 25, rng.between(8, 40), rng.between(26, 300)][rng.below(5)]
-  filler = [" leaf", "x", "-wood", "木"][rng.below(4)]
+  width = pick(edit rng, [0, 25, 25, rng.between(8, 40), rng.between(26, 300)])
+  filler = pick(edit rng, [" leaf", "x", "-wood", "木"])
   var name = "{tree}"
   for char in filler.repeat(width).chars {
     if unicode.display_width(name) + unicode.char_width(char) <= width { name.push_char(char) }
@@ -146,8 +147,8 @@ test "each question, refusal and answer can be read, whatever the names and the 
 ) {
   var rng = random.new(seed)
   size: ScreenSize = (
-    [40, rng.between(40, 70), 120][rng.below(3)],
-    [8, rng.between(8, 12), rng.between(8, 30)][rng.below(3)],
+    pick(edit rng, [40, rng.between(40, 70), 120]),
+    pick(edit rng, [8, rng.between(8, 12), rng.between(8, 30)]),
   )
   [ash, birch, cedar, elm, fir] = trees.map(tree => drawn_name(edit rng, tree)) else panic("five")
   var player = Player.with_list("{ash} -> {birch} -> {cedar} -> {elm}\n{fir}", size)
