@@ -8,6 +8,9 @@ import settings
 import tasks
 import extra/tui
 
+// The text to wait for, and the keys to press then.
+type Cue = (Text, Text)
+
 // Plays the program's output on `screen`, which is a terminal emulator, until that shows `text`.
 fn wait_for(terminal: net.Conn, edit screen: tui.Pane, text: Str) {
   while not screen.frame(0).text().contains(text) {
@@ -34,37 +37,43 @@ fn start(folder: Path, file: Str) -> exec.Child {
   child
 }
 
-// Runs the program on `list`, types the entries, and then for each step of `script`, waits for its
-// text and presses its keys.
-fn play(list: Str, entries: [Text], script: [(Text, Text)]) {
-  io.remove_tree("state")
-  io.save("steps.txt", list)
-  child = start(".", "steps.txt")
+// Starts the program, follows `script`, and returns without waiting for the program to end.
+fn play(folder: Path, file: Str, script: [Cue]) -> exec.Child {
+  child = start(folder, file)
   terminal = Exec.stream(child, :input) else panic("it has no terminal")
   var screen = tui.Pane.new(80, 24, 0)
-  wait_for(terminal, edit screen, "1,000 items")
-  terminal.add("\r".bytes)
-  for at, entry in entries {
-    wait_for(terminal, edit screen, "item {at + 1} of")
-    terminal.add("{entry}\r".bytes)
-  }
-
   for (text, keys) in script {
     wait_for(terminal, edit screen, text)
     terminal.add(keys.bytes)
   }
 
-  wait_for(terminal, edit screen, "Which list")
-  terminal.add("q".bytes)
+  child
+}
+
+fn play_and_kill(folder: Path, file: Str, script: [Cue]) {
+  child = play(folder, file, script)
+  _ = take child  // Dropping it kills the program.
+}
+
+// Says the entries of `list`, with nothing saved, follows `afterward` to the menu, and quits.
+fn play_and_quit(list: Str, entries: [Text], afterward: [Cue]) {
+  io.remove_tree("state")
+  io.save("steps.txt", list)
+  var script: List<Cue> = [("1,000 items", "\r")]
+  for at, entry in entries { script.push(("item {at + 1} of", "{entry}\r")) }
+  script.extend(afterward)
+  script.push(("Which list", "q"))
+  child = play(".", "steps.txt", script)
 
   // Read to the end, since it can't end while the terminal's buffer is full.
+  terminal = Exec.stream(child, :input) else panic("it has no terminal")
   while tasks.limit_waits(10s, () => terminal.next()) is not none {}
   if not exec.wait_for_end(child) is :exited(0) { panic("it didn't end cleanly") }
 }
 
 const steps = List.filled_by(1000, at => "Step {at + 1}")
 
-const skip_review: List<(Text, Text)> = [
+const skip_review: List<Cue> = [
   ("enter put them in place", "\r"),
   ("enter skip", "\r"),
   ("enter questions", "\r"),
@@ -72,11 +81,11 @@ const skip_review: List<(Text, Text)> = [
 
 // Every two entries clash, which is the most work for the grader.
 fn say_a_chain_backward() {
-  var script: List<(Text, Text)> = [("1 in order, 999 misplaced", "")]
+  var script: List<Cue> = [("1 in order, 999 misplaced", "")]
   script.extend(skip_review)
   script.push(("What comes just before Step 2?", "step 1\r"))
   script.push(("Right: Step 1.", "\x1b"))
-  play(steps.join("\n-> "), steps.reversed(), script)
+  play_and_quit(steps.join("\n-> "), steps.reversed(), script)
 }
 
 // The items of a stage can come in any order, so those that stay are the longest run of entries
@@ -92,11 +101,11 @@ fn say_stages_at_random() {
   }
 
   kept = longest_ending_in.max() else 0
-  var script: List<(Text, Text)> = [("{kept} in order, {steps.size - kept} misplaced", "")]
+  var script: List<Cue> = [("{kept} in order, {steps.size - kept} misplaced", "")]
   script.extend(skip_review)
   script.push(("What comes just before", "\x1b"))
   list = steps.chunks(stage_size).map(stage => stage.join(" | ")).join("\n-> ")
-  play(list, order.map(item => steps[item]), script)
+  play_and_quit(list, order.map(item => steps[item]), script)
 }
 
 // No name is typed in full, and each gate's number fits two items until one of them is said.
@@ -104,20 +113,7 @@ fn say_repeated_words() {
   gates = List.filled_by(500, at => at + 1)
   list = gates.map(gate => "Open gate {gate}") + gates.map(gate => "Shut gate {gate}")
   entries = gates.map(gate => "open {gate}") + gates.map(gate => "gate {gate}")
-  play(list.join("\n-> "), entries, [("All in order!", "\x1b")])
-}
-
-// Follows `script` as `play` does, and at its end kills the program by dropping it.
-fn play_and_kill(folder: Path, file: Str, script: [(Text, Text)]) {
-  child = start(folder, file)
-  terminal = Exec.stream(child, :input) else panic("it has no terminal")
-  var screen = tui.Pane.new(80, 24, 0)
-  for (text, keys) in script {
-    wait_for(terminal, edit screen, text)
-    terminal.add(keys.bytes)
-  }
-
-  _ = take child
+  play_and_quit(list.join("\n-> "), entries, [("All in order!", "\x1b")])
 }
 
 fn come_back_to_weak_items() {
