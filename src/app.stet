@@ -3,9 +3,10 @@
 import ./course { Course }
 import ./deck { Deck }
 import ./drill { Drill, Question, cards, is_answered, is_refused }
-import ./grade { Grade, are_among, is_grade_for }
+import ./grade { Grade, is_grade_for }
 import ./lineup { Lineup }
 import ./names
+import ./orders { are_among }
 import ./precedence { Item, Precedence }
 import ./round { Round, is_round_of }
 

@@ -1,7 +1,8 @@
 // A list, with the user's progress on it.
 import ./deck { Deck }
-import ./grade { Grade, is_valid_order, valid_order_has_no_clash }
+import ./grade { Grade }
 import ./names
+import ./orders { is_valid_order, valid_order_has_no_clash }
 import ./precedence { Item }
 import ./progress { Progress }
 import ./round { Round, is_round_of }

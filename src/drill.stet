@@ -1,5 +1,5 @@
 // The follow-up questions about the items that went wrong.
-import ./grade { is_valid_order, valid_order_has_no_clash }
+import ./orders { is_valid_order, valid_order_has_no_clash }
 import ./precedence { Item, Placing, Precedence, satisfies, some_placing }
 
 // What comes just before an item, just after it, or directly between two?
@@ -32,7 +32,7 @@ spec fn is_answer_in(placing: Placing, question: Question, answer: Item) -> Bool
   }
 }
 
-spec fn is_ahead(placing: Placing, first: Item, second: Item) -> Bool {
+spec fn is_placed_before(placing: Placing, first: Item, second: Item) -> Bool {
   first < placing.places.size
     and second < placing.places.size
     and placing.places[first] < placing.places[second]
@@ -41,9 +41,10 @@ spec fn is_ahead(placing: Placing, first: Item, second: Item) -> Bool {
 // `answer` is on the side that's asked for of each item that the question names, near or far.
 spec fn is_on_its_side(placing: Placing, question: Question, answer: Item) -> Bool {
   match question {
-    :before(item) => is_ahead(placing, answer, item)
-    :after(item) => is_ahead(placing, item, answer)
-    :between(first, last) => is_ahead(placing, first, answer) and is_ahead(placing, answer, last)
+    :before(item) => is_placed_before(placing, answer, item)
+    :after(item) => is_placed_before(placing, item, answer)
+    :between(first, last) =>
+      is_placed_before(placing, first, answer) and is_placed_before(placing, answer, last)
   }
 }
 
@@ -352,7 +353,7 @@ spec fn placing_late(precedence: Precedence, item: Item) -> Placing {
   require item < precedence.size
   claim satisfies(result, precedence.size, precedence.stated)
   claim every other in 0..precedence.size {
-    if is_ahead(result, item, other) { precedence.must_precede(item, other) }
+    if is_placed_before(result, item, other) { precedence.must_precede(item, other) }
   }
 
   base = some_placing(precedence)

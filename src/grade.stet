@@ -1,5 +1,9 @@
 // Judges one attempt at a list: what went wrong with each item, and the nearest valid order.
-import ./blame { Selection, is_clash, is_selection, leaves_alone }
+import ./blame { Selection, is_selection, leaves_alone }
+import ./orders {
+  are_among, are_items, comes_before, counting_the_rest, has_no_clash, is_order_of, is_valid_order,
+  valid_order_has_no_clash,
+}
 import ./precedence { Item, Placing, Precedence, satisfies }
 import ./round { Round, is_round_of }
 
@@ -18,46 +22,6 @@ pub type Grade {
   // The entries that aren't blamed are in the same order before and after.
   claim @entries.filter(item => @kept.has(item)) == @kept
   claim @corrected.filter(item => @kept.has(item)) == @kept
-
-// Items of a list of that size, with none repeated.
-pub spec fn are_items(items: [Item], size: Int) -> Bool {
-  every j in 0..items.size {
-    items[j] < size and every i in 0..j { items[i] != items[j] }
-  }
-}
-
-// Some of `asked`, with none repeated.
-pub spec fn are_among(items: [Item], asked: [Item]) -> Bool {
-  every j in 0..items.size {
-    asked.has(items[j]) and every i in 0..j { items[i] != items[j] }
-  }
-}
-
-// All of `asked`, once each.
-pub spec fn is_order_of(order: [Item], asked: [Item]) -> Bool {
-  order.size == asked.size and are_among(order, asked) and every item in asked { order.has(item) }
-}
-
-spec fn is_ahead(order: [Item], first: Item, second: Item) -> Bool {
-  any j in 0..order.size { order[j] == second and order[..j].has(first) }
-}
-
-pub spec fn has_no_clash(precedence: Precedence, order: [Item]) -> Bool {
-  every j in 0..order.size {
-    every i in 0..j { not precedence.must_precede(order[j], order[i]) }
-  }
-}
-
-// Every item appears once, and each stated requirement is met.
-pub spec fn is_valid_order(precedence: Precedence, order: [Item]) -> Bool {
-  order.size == precedence.size
-    and are_items(order, precedence.size)
-    and every stated in precedence.stated {
-      every j in 0..order.size {
-        every i in 0..=j { not (order[j] == stated.first and order[i] == stated.second) }
-      }
-    }
-}
 
 // What the rest of the program relies on, when it's given a grade and its list separately.
 pub spec fn is_grade_for(grade: Grade, precedence: Precedence) -> Bool {
@@ -132,11 +96,15 @@ pub fn Grade.fault(self, precedence: Precedence, item: Item) -> Fault? {
   // "Belongs after" and "belongs before" name an entry that stays, and that the item was on the
   // wrong side of.
   claim if result is some(:early(other)) {
-    @kept.has(other) and precedence.must_precede(other, item) and is_ahead(@entries, item, other)
+    @kept.has(other)
+      and precedence.must_precede(other, item)
+      and comes_before(@entries, item, other)
   }
 
   claim if result is some(:late(other)) {
-    @kept.has(other) and precedence.must_precede(item, other) and is_ahead(@entries, other, item)
+    @kept.has(other)
+      and precedence.must_precede(item, other)
+      and comes_before(@entries, other, item)
   }
 
   find_fault(precedence, @entries, @kept, item)
@@ -206,23 +174,6 @@ fn fit_in(precedence: Precedence, edit order: List<Item>, item: Item, was_early:
   order.insert(if was_early { first } else { last }, item)
 }
 
-// For proofs: a valid order, written as the place of each item.
-spec fn placing_of(order: [Item]) -> Placing {
-  Placing {
-    places: range_list(0, order.size).map(item => order.find_where(each => each == item) else 0),
-  }
-}
-
-// A valid order has every item, and also meets the requirements that follow from those stated.
-pub proof fn valid_order_has_no_clash(precedence: Precedence, order: [Item]) {
-  require is_valid_order(precedence, order)
-  claim has_no_clash(precedence, order) and every item in 0..precedence.size { order.has(item) }
-
-  pigeonhole_in_range(order, item => item, 0, precedence.size)
-  placing = placing_of(order)
-  prove satisfies(placing, precedence.size, precedence.stated)
-}
-
 // Whether a stretch makes the whole list valid depends on the stretch alone.
 proof fn putting_in_place(precedence: Precedence, round: Round, stretch: [Item]) {
   require is_round_of(round, precedence), are_among(stretch, round.asked)
@@ -260,13 +211,4 @@ proof fn selecting_is_filtering(
       if is_kept { found - 1 } else { found },
     )
   }
-}
-
-pub proof fn counting_the_rest(order: [Item], entries: [Item]) {
-  require are_among(order, order), are_among(entries, order)
-  claim order.count(item => not entries.has(item)) == order.size - entries.size
-
-  said = order.filter(item => entries.has(item))
-  pigeonhole(entries, item => item, said)
-  pigeonhole(said, item => item, entries)
 }

@@ -1,6 +1,7 @@
 // The animation of a grade. The troublesome items step out of line together, and then each in turn
 // walks to its place and steps back in.
-import ./grade { Fault, Grade, are_among, counting_the_rest, is_grade_for, is_order_of }
+import ./grade { Fault, Grade, is_grade_for }
+import ./orders { are_among, counting_the_rest, is_order_of }
 import ./precedence { Item, Precedence }
 
 // How far out of line an item steps, in columns.

@@ -1,5 +1,5 @@
 // Which items an attempt asks for: the whole list, or a short stretch of it.
-import ./grade { are_items }
+import ./orders { are_items }
 import ./precedence { Item, Precedence }
 
 const short_size = 7
