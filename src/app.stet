@@ -30,7 +30,7 @@ pub type App {
 } where selected < courses.size
   claim belongs_to(@screen, @courses[@selected].deck.precedence)
   // Only the end of an attempt changes progress.
-  claim every method except [add_entry, stop_early, check_entries] {
+  claim every method except [add_entry, stop_early, grade_save_and_review] {
     identical(@courses, old @courses)
   }
 
@@ -87,7 +87,7 @@ spec fn with_typed(round: Round, entries: [Item], all_names: [Text], typed: Str)
   }
 }
 
-// Adds what's typed to the entries, and grades them once every item is there.
+// Adds what's typed to the entries, and grades and saves them once every item is there.
 pub fn App.add_entry(edit self) {
   claim if old @screen is :recite(round, before) {
     spec after = with_typed(round, before, @deck().names, old @typed)
@@ -127,7 +127,7 @@ pub fn App.add_entry(edit self) {
 
   entries.push(item)
   @typed.clear()
-  if entries.size == round.asked.size { @check_entries() }
+  if entries.size == round.asked.size { @grade_save_and_review() }
 }
 
 pub fn App.take_back(edit self) {
@@ -141,7 +141,7 @@ pub fn App.take_back(edit self) {
   @refusal = none
 }
 
-// Grades the entries before they're all there. One that's still being typed counts too.
+// Grades and saves the entries before they're all there. One that's still being typed counts too.
 pub fn App.stop_early(edit self) {
   // Every entry is graded, unless the last is refused, and then none is lost.
   claim if old @screen is :recite(round, before) {
@@ -157,12 +157,13 @@ pub fn App.stop_early(edit self) {
   }
 
   @add_entry()
-  if @refusal is none { @check_entries() }
+  if @refusal is none { @grade_save_and_review() }
 }
 
-fn App.check_entries(edit self) {
-  claim before App.review(_, shown) { Course.count(_, shown) returned _ }
-  claim Course.count.calls.size <= 1
+// Ends the attempt. The save comes before the review, so that no grade is seen and then lost.
+fn App.grade_save_and_review(edit self) {
+  claim before App.open_review(_, shown) { Course.record_and_save(_, shown) returned _ }
+  claim Course.record_and_save.calls.size <= 1
   claim identical(@deck(), old @deck())
   claim if old @screen is :recite(round, entries) {
     @screen is :review(grade, _)
@@ -176,13 +177,19 @@ fn App.check_entries(edit self) {
   :recite(round, entries) = @screen else return
   grade = Grade(@deck().precedence, round, entries)
   var graded = copy @course().value
-  graded.count(grade)
-  for at in 0..@courses.size {
-    // A file that's named twice is still one list.
-    if at == @selected or @courses[at].is_same_list(graded) { @courses[at] = Frozen.of(graded) }
-  }
+  graded.record_and_save(grade)
+  replace_course_and_twins(edit @courses, @selected, graded)
+  @open_review(grade)
+}
 
-  @review(grade)
+// A file that's named twice is still one list, so this replaces any twin of the course too.
+fn replace_course_and_twins(edit courses: [Frozen<Course>], position: Size, course: Course) {
+  proved require position < courses.size
+  claim identical(courses[position].deck, course.deck)
+
+  for at in 0..courses.size {
+    if at == position or courses[at].is_same_list(course) { courses[at] = Frozen.of(course) }
+  }
 }
 
 // Plays the grade's animation again from its start.
@@ -191,10 +198,10 @@ pub fn App.replay(edit self) {
     @screen is :review(grade, _) and identical(grade, before)
   }
 
-  if @screen is :review(grade, _) { @review(grade) }
+  if @screen is :review(grade, _) { @open_review(grade) }
 }
 
-fn App.review(edit self, grade: Grade) {
+fn App.open_review(edit self, grade: Grade) {
   proved require is_grade_for(grade, @deck().precedence)
 
   @go_to(:review(grade, Lineup(@deck().precedence, grade)))

@@ -57,9 +57,9 @@ pub fn Course.short_round(self) -> Round? {
   Round.short(order, try order.find_where(item => @weak.has(item)))
 }
 
-// Adds the grade to what's saved by now, or if that fails, to what this run knows and
-// will save with its next grade.
-pub fn Course.count(edit self, grade: Grade) {
+// Adds the grade to what's on the disk by now, which may mean waiting for another run. If that
+// fails, `is_saved` is false, and the grade is kept to be saved with the next one.
+pub fn Course.record_and_save(edit self, grade: Grade) {
   claim identical(@deck, old @deck)
   claim if grade.entries.is_empty() {
     identical(self, old self) and Slot.update never called
@@ -71,7 +71,7 @@ pub fn Course.count(edit self, grade: Grade) {
   time = @progress.next_time(Clock.now())
   updated: Progress? = @slot.update((edit saved) => {
     saved.merge(@unsaved)
-    saved.count(@deck.value, grade, time)
+    saved.record(@deck.value, grade, time)
   }) catch _ {
     none
   }
@@ -81,8 +81,8 @@ pub fn Course.count(edit self, grade: Grade) {
     @progress = saved
     @unsaved = Progress()
   } else {
-    @progress.count(@deck.value, grade, time)
-    @unsaved.count(@deck.value, grade, time)
+    @progress.record(@deck.value, grade, time)
+    @unsaved.record(@deck.value, grade, time)
   }
 
   @weak = weak_items(@deck.value, @progress)

@@ -44,7 +44,7 @@ test "two runs on a failing disk count each attempt once, in its turn" (seed: u6
     var grade = drawn_attempt(edit rng, runs[turn])
     while is_last and grade.entries.is_empty() { grade = drawn_attempt(edit rng, runs[turn]) }
     Fs.failing_changes = if is_last or rng.chance(0.3) { [] } else { [rng.below(10)] }
-    runs[turn].count(grade)
+    runs[turn].record_and_save(grade)
     history.push(grade)
     if is_last { expect runs[turn].is_saved }
   }
@@ -60,7 +60,7 @@ test "a run's weak items follow the rule at each grade, whether it's saved or no
     Clock.now.answer_next(Moment.from_seconds(rng.below(3)) + 7us)
     Fs.failing_changes = if rng.chance(0.5) { [] } else { [rng.below(10)] }
     grade = drawn_attempt(edit rng, course)
-    course.count(grade)
+    course.record_and_save(grade)
     history.push(grade)
     expect course.weak == weak_after(history)
     if course.is_saved { expect open_year().weak == course.weak }
@@ -87,7 +87,7 @@ test "an item's last two attempts decide if it's weak, whatever edits and runs c
     if rng.chance(0.3) { continue }
     grade = drawn_attempt(edit rng, run)
     Fs.failing_changes = if rng.chance(0.8) { [] } else { [rng.below(10)] }
-    run.count(grade)
+    run.record_and_save(grade)
     if grade.entries.is_empty() { continue }
     for item in grade.round.asked {
       went_wrong[run.deck.names[item]].push(grade.troublesome().has(item))
@@ -107,11 +107,11 @@ test "an item's last two attempts decide if it's weak, whatever edits and runs c
 test "progress that can't be read isn't overwritten" {
   run_as_written()
   var first = open_year()
-  first.count(grade_whole(first.deck.precedence, [0]))
+  first.record_and_save(grade_whole(first.deck.precedence, [0]))
   saved = Fs.files
   Fs.denied = saved.keys()
   var second = open_year()
   expect not second.is_saved and second.weak.is_empty()
-  second.count(grade_whole(second.deck.precedence, [1, 2]))
+  second.record_and_save(grade_whole(second.deck.precedence, [1, 2]))
   expect not second.is_saved and second.weak.size == 10 and Fs.files == saved
 }

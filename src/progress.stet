@@ -23,7 +23,7 @@ spec fn went_wrong(outcomes: [Outcome], ago: Int) -> Bool {
 }
 
 // An attempt that asked for the item is now its last, and the one that was last is the one before.
-spec fn is_counted(
+spec fn is_recorded(
   before: [Outcome],
   after: [Outcome],
   was_asked: Bool,
@@ -40,9 +40,9 @@ pub fn Progress.is_weak(self, key: Str) -> Bool {
 }
 
 // Adds an outcome for each item that the attempt asked for.
-pub fn Progress.count(edit self, deck: Deck, grade: Grade, time: Moment) {
+pub fn Progress.record(edit self, deck: Deck, grade: Grade, time: Moment) {
   claim every item, name in deck.names {
-    is_counted(
+    is_recorded(
       (old self).outcomes(names.key(name)),
       @outcomes(names.key(name)),
       grade.round.asked.has(item),
@@ -52,7 +52,7 @@ pub fn Progress.count(edit self, deck: Deck, grade: Grade, time: Moment) {
 
   for at, item in grade.corrected {
     invariant every other, name in deck.names {
-      is_counted(
+      is_recorded(
         (old self).outcomes(names.key(name)),
         @outcomes(names.key(name)),
         grade.corrected[..at].has(other),
@@ -89,7 +89,7 @@ pub fn Progress.merge(edit self, late: Progress) {
 }
 
 fn Progress.add(edit self, key: Str, outcome: Outcome) {
-  claim is_counted((old self).outcomes(key), @outcomes(key), true, outcome.was_in_order)
+  claim is_recorded((old self).outcomes(key), @outcomes(key), true, outcome.was_in_order)
   claim every other: Text {
     other == key or @outcomes(other) == (old self).outcomes(other)
   }
