@@ -5,6 +5,7 @@ import ./deck { Deck }
 import ./drill { Drill, Question, cards, is_answered, is_refused }
 import ./grade { Grade, is_grade_for }
 import ./lineup { Lineup }
+import ./matching
 import ./names
 import ./orders { are_among }
 import ./precedence { Item, Precedence }
@@ -80,7 +81,7 @@ pub fn App.start_short_round(edit self) {
 
 // Just the item that's named is added, and what's refused leaves the entries as they were.
 spec fn with_typed(round: Round, entries: [Item], all_names: [Text], typed: Str) -> [Item] {
-  match names.find(all_names, typed, entries) {
+  match matching.find(all_names, typed, entries) {
     :one(item) if round.asked.has(item) and not entries.has(item) and not typed.is_blank() =>
       entries + [item]
     else => entries
@@ -105,14 +106,14 @@ pub fn App.add_entry(edit self) {
 
   // What the whole list would give as an entry is still that entry.
   claim if old @screen is :recite(round, before) and not (old @typed).is_blank() {
-    if names.find(@deck().names, old @typed) returns whole {
+    if matching.find(@deck().names, old @typed) returns whole {
       if whole is :one(item) and round.asked.has(item) and not before.has(item) {
         with_typed(round, before, @deck().names, old @typed) == before + [item]
       }
     }
   }
 
-  proof names.said_only_settles_refusals(@deck().names, @typed, @said())
+  proof matching.said_only_settles_refusals(@deck().names, @typed, @said())
   item = @typed_item() else return
   :recite(round, entries) = edit @screen else return
   if not round.asked.has(item) {
@@ -226,7 +227,7 @@ pub fn App.start_drill(edit self) {
 pub fn App.submit_answer(edit self) {
   // The item that's named is judged against the first question, and what's refused isn't a miss.
   claim if old @screen is :drill(before) {
-    @screen is :drill(after) and match names.find(@deck().names, old @typed) {
+    @screen is :drill(after) and match matching.find(@deck().names, old @typed) {
       :one(item) if not (old @typed).is_blank() => if is_refused(before, @deck().precedence, item) {
         identical(after, before) and @refusal == some(:not_required(before.waiting[0].question))
       } else {
@@ -275,7 +276,7 @@ fn App.typed_item(edit self) -> Item? {
     if names.key(name) == names.key(@typed) and not @typed.is_blank() { result == item }
   }
 
-  claim match names.find(@deck().names, @typed, @said()) {
+  claim match matching.find(@deck().names, @typed, @said()) {
     :one(item) if not @typed.is_blank() => result == item and @refusal is none
     else => result is none and (@refusal is none) == @typed.is_blank()
   }
@@ -284,7 +285,7 @@ fn App.typed_item(edit self) -> Item? {
 
   @refusal = none
   if @typed.is_blank() { return none }
-  match names.find(@deck().names, @typed, @said()) {
+  match matching.find(@deck().names, @typed, @said()) {
     :one(item) => return item
     :several => @refusal = :ambiguous
     :nothing => @refusal = :unknown

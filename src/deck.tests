@@ -1,4 +1,5 @@
 import random
+import ./matching
 import ./models { all_items, closure, pick }
 
 fn stated(text: Str) -> Text {
@@ -378,7 +379,7 @@ test "characters that can't be seen don't change what a file says" (seed: u64) {
   if writer.is_rejected() { return }
   (deck, meant) = (parse(pasted, ""), parse(original, ""))
   expect deck.names.size == meant.names.size and deck.precedence.stated == meant.precedence.stated
-  for item, name in meant.names { expect names.find(deck.names, name) == :one(item) }
+  for item, name in meant.names { expect matching.find(deck.names, name) == :one(item) }
 }
 
 test "no control character gets into a name, joins two lines or hides one in a comment" {

@@ -1,9 +1,5 @@
-// Works out which item the user means by what they typed.
+// Says when two names are the same.
 import unicode
-import ./precedence { Item }
-import ./spelling { Spelling, Word }
-
-pub type Match = one(Item) | several | nothing
 
 // Names with the same key are the same item.
 pub fn key(name: Str) -> Text { unicode.name_key(unicode.words(visible(name)).join(" ")) }
@@ -20,232 +16,4 @@ pub spec fn have_distinct_keys(names: [Text]) -> Bool {
   every j in 0..names.size {
     every i in 0..j { key(names[i]) != key(names[j]) }
   }
-}
-
-// Takes the item whose whole name was typed, or else the one with the best `Fit` of those that
-// weren't `said`. If there's no such one, the whole list gives the answer, which says why not.
-pub fn find(names: [Text], typed: Str, said: [Item] = []) -> Match {
-  claim if result is :one(item) { item < names.size }
-
-  // A name that's typed in full is that item, however near the others are, and even if it was said.
-  claim if have_distinct_keys(names) {
-    every item, name in names {
-      if key(name) == key(typed) { result is :one(found) and found == item }
-    }
-  }
-
-  // One that differs only in punctuation isn't taken as part of a longer name, whatever was said.
-  claim if result is :one(item) {
-    key(names[item]) == key(typed) or is_not_longer(names, typed, item)
-  }
-
-  // Anything but a name in full goes by how well it fits.
-  claim if every name in names { key(name) != key(typed) } {
-    result == choose(fits_of(names, typed), said)
-  }
-
-  typed_key = key(typed)
-  if names.find_where(name => key(name) == typed_key) is some(item) { return :one(item) }
-  choose(fits_of(names, typed), said)
-}
-
-fn spell(name: Str) -> Spelling { Spelling(key(name)) }
-
-// If what's typed is a whole name but for its punctuation, `item` has no more to its name than
-// that.
-spec fn is_not_longer(names: [Text], typed: Str, item: Int) -> Bool {
-  not names.any(name => is_whole_name(spell(name), spell(typed)))
-    or is_whole_name(spell(names[item]), spell(typed))
-    or is_as_short(spell(names[item]), spell(typed))
-}
-
-// Has none for a name that doesn't fit at all.
-fn fits_of(names: [Text], typed: Str) -> List<Fit?> {
-  claim result.size == names.size
-  claim every item, found in result { found is none or is_not_longer(names, typed, item) }
-
-  entry = spell(typed)
-  if entry.words.is_empty() { return List.filled(names.size, none) }
-  marked = unicode.words(entry.key).filter(word => word.chars.any(unicode.is_punctuation_or_symbol))
-  spellings = names.map(name => spell(name))
-  can_be_part = not spellings.any(name => is_whole_name(name, entry))
-  spellings.map(name => if can_be_part or is_whole_name(name, entry) or is_as_short(name, entry) {
-    fit(name, entry, marked)
-  } else {
-    none
-  })
-}
-
-// Whether they differ only in the punctuation that `bare` drops, or in a space that stands for it.
-fn is_whole_name(name: Spelling, entry: Spelling) -> Bool {
-  name.bare == entry.bare
-    or (name.bare.replace(" ", "") == entry.bare.replace(" ", "") and has_same_words(name, entry))
-}
-
-// A symbol that stands alone isn't a word, but it does make a name longer.
-fn is_as_short(name: Spelling, entry: Spelling) -> Bool {
-  name.bare.count(" ") <= entry.bare.count(" ") and has_same_words(name, entry)
-}
-
-fn has_same_words(name: Spelling, entry: Spelling) -> Bool {
-  fewest_left_out(name.words, entry.words, allows_slips: false) == 0
-}
-
-// The item wasn't said, and fits better than every other that wasn't.
-spec fn is_best(fits: [Fit?], said: [Item], item: Int) -> Bool {
-  0 <= item < fits.size
-    and not said.has(item)
-    and fits[item] is some(own)
-    and every other in 0..fits.size {
-      if other != item and not said.has(other) and fits[other] is some(rival) { own < rival }
-    }
-}
-
-fn choose(fits: [Fit?], said: [Item]) -> Match {
-  claim if result is :one(item) { item < fits.size }
-
-  // The best of the rest is taken, unless it needs a slip where a said item doesn't.
-  claim every item in 0..fits.size {
-    (result is :one(found) and found == item and not said.has(item))
-      == (is_best(fits, said, item)
-        and (is_exact(fits[item]) or every other in said { not is_exact(fits[other]) }))
-  }
-
-  // Otherwise, and whenever it's an item that wasn't said, the whole list's answer stands.
-  claim result == best_of(fits) or (result is :one(item) and not said.has(item))
-  claim if said.is_empty() or (best_of(fits) is :one(item) and not said.has(item)) {
-    result == best_of(fits)
-  }
-
-  var rest = copy fits
-  for at, item in said {
-    invariant every other in 0..fits.size {
-      rest[other] == if said[..at].has(other) { none } else { fits[other] }
-    }
-
-    rest[item] = none
-  }
-
-  // Words that a said item has exactly aren't a slip for another's.
-  allows_slips = not said.any(item => is_exact(fits[item]))
-  match best_of(rest) {
-    :one(item) if allows_slips or is_exact(fits[item]) => :one(item)
-    else => best_of(fits)
-  }
-}
-
-// Leaving out what was said changes the answer only if the whole list's would be refused, and then
-// only to an item that wasn't said.
-pub proof fn said_only_settles_refusals(names: [Text], typed: Str, said: [Item]) {
-  claim if find(names, typed) returns whole and find(names, typed, said) returns entry {
-    if whole is :one(item) and not said.has(item) {
-      entry == whole
-    } else {
-      entry == whole or (entry is :one(item) and not said.has(item))
-    }
-  }
-}
-
-fn best_of(fits: [Fit?]) -> Match {
-  claim if result is :one(item) { is_best(fits, [], item) }
-  claim every item in 0..fits.size {
-    if is_best(fits, [], item) { result is :one(found) and found == item }
-  }
-
-  best = fits.filter_map(each => each).min() else return :nothing
-  if fits.count(each => each == best) == 1 and fits.find(best) is some(item) {
-    :one(item)
-  } else {
-    :several
-  }
-}
-
-// How what was typed falls short of a name, with the worst way first. The least is the best.
-data Fit { has_typos: Bool, has_stray_marks: Bool, is_partial: Bool }
-
-Fit is Ordered
-
-fn is_exact(found: Fit?) -> Bool { found is some(Fit { has_typos: false, .. }) }
-
-// `marked` is the words that have punctuation or a symbol, just as they were typed.
-fn fit(name: Spelling, entry: Spelling, marked: [Str]) -> Fit? {
-  // Punctuation that splits a whole name into other words, as in "usa" for U.S.A., counts as a
-  // slip.
-  with_slips = if is_whole_name(name, entry) {
-    0
-  } else {
-    try fewest_left_out(name.words, entry.words, allows_slips: true)
-  }
-
-  exactly = fewest_left_out(name.words, entry.words, allows_slips: false)
-  Fit {
-    has_typos: exactly is none,
-    has_stray_marks: marked.any(word => not name.key.contains(word)),
-    is_partial: (exactly else with_slips) > 0,
-  }
-}
-
-// How few of the name's words can be left out to give those that were typed, in order. A typed word
-// can stand for several that are joined.
-fn fewest_left_out(name: [Word], typed: [Word], allows_slips: Bool) -> Int? {
-  // `fewest[end]` is the answer for `name[..end]` and the typed words so far.
-  var fewest: List<Int?> = List.filled_by(name.size + 1, end => some(end))
-  for attempt in typed {
-    before = replace(edit fewest, List.filled(name.size + 1, none))
-    for end in 1..=name.size {
-      fewest[end] = fewest[end - 1].map(count => count + 1)
-      for start in reverse 0..end {
-        if before[start] is some(count)
-            and stands_for(attempt.text, name[start..end], allows_slips) {
-          fewest[end] = min(count, fewest[end] else count)
-        }
-
-        // Each part has a letter, so a longer run is more than a slip away.
-        if not name[start].is_joined or end - start > attempt.text.size { break }
-      }
-    }
-  }
-
-  fewest[name.size]
-}
-
-fn stands_for(attempt: Str, parts: [Word], allows_slips: Bool) -> Bool {
-  var word = ""
-  for part in parts { word.add(part.text) }
-  if word == attempt { return true }
-
-  // XVII is no more a slip for XVI's than it is for XVI.
-  allows_slips
-    and is_typo(word, attempt)
-    and not parts.any(part => could_be_another_number(part.text, attempt))
-}
-
-// One slip in a shorter word is too likely to be another word, as with "on" and "in".
-const min_letters_for_typo = 4
-
-// Whether one letter is wrong, missing or extra, or two neighbors are swapped. Numbers have to be
-// exact.
-fn is_typo(word: Str, attempt: Str) -> Bool {
-  (right, typed) = (word.char_list(), attempt.char_list())
-  if right.size < min_letters_for_typo or could_be_another_number(word, attempt) { return false }
-
-  start = shared_start(right, typed)
-  end = shared_start(right[start..].reversed(), typed[start..].reversed())
-  (missing, extra) = (right[start..right.size - end], typed[start..typed.size - end])
-  (missing.size <= 1 and extra.size <= 1) or (missing.size == 2 and missing.reversed() == extra)
-}
-
-fn could_be_another_number(word: Str, attempt: Str) -> Bool {
-  word.chars.any(unicode.is_digit)
-    or attempt.chars.any(unicode.is_digit)
-    or (is_roman_numeral(word) and is_roman_numeral(attempt))
-}
-
-// With C, D and M, words such as "mild" and "civil" would be numerals too.
-fn is_roman_numeral(word: Str) -> Bool { word.chars.all(char => char is 'i' | 'v' | 'x' | 'l') }
-
-fn shared_start(a: [Char], b: [Char]) -> Size {
-  var size: Size = 0
-  while size < a.size and size < b.size and a[size] == b[size] { size += 1 }
-  size
 }
