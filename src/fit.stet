@@ -1,23 +1,27 @@
-// Says how well what was typed, which is called the entry here, fits each name.
+// Says how well what was typed, which is called the entry here, fits each name. A slip is one
+// letter that's wrong, missing or extra in a word, or two neighbors that are swapped.
 import unicode
 import ./names { key }
 import ./spelling { Spelling, Word }
 
-// How what was typed falls short of a name, with the worst way first. The least is the best.
-pub data Fit { has_typos: Bool, has_stray_marks: Bool, is_partial: Bool }
+// The ways that an entry falls short of a name, with the worst first. The least Fit is the best.
+pub data Fit {
+  is_inexact: Bool,       // A word has a slip, or the words are split differently.
+  has_stray_marks: Bool,  // The name doesn't have a word's punctuation as it was typed.
+  is_partial: Bool,       // Some of the name's words are left out.
+}
 
 pub Fit is Ordered
 
-pub fn is_exact(found: Fit?) -> Bool { found is some(Fit { has_typos: false, .. }) }
+pub fn is_exact(found: Fit?) -> Bool { found is some(Fit { is_inexact: false, .. }) }
 
 fn spell(name: Str) -> Spelling { Spelling(key(name)) }
 
-// If what's typed is a whole name but for its punctuation, `item` has no more to its name than
-// that.
+// If the entry is some item's name but for punctuation, the name of `item` has no more to it.
 pub spec fn is_not_longer(names: [Text], typed: Str, item: Int) -> Bool {
-  not names.any(name => is_whole_name(spell(name), spell(typed)))
-    or is_whole_name(spell(names[item]), spell(typed))
-    or is_as_short(spell(names[item]), spell(typed))
+  not names.any(name => is_same_but_for_punctuation(spell(name), spell(typed)))
+    or is_same_but_for_punctuation(spell(names[item]), spell(typed))
+    or adds_no_word_or_symbol(spell(names[item]), spell(typed))
 }
 
 // Has none for a name that doesn't fit at all.
@@ -27,47 +31,59 @@ pub fn fits_of(names: [Text], typed: Str) -> List<Fit?> {
 
   entry = spell(typed)
   if entry.words.is_empty() { return List.filled(names.size, none) }
-  marked = unicode.words(entry.key).filter(word => word.chars.any(unicode.is_punctuation_or_symbol))
   spellings = names.map(name => spell(name))
-  can_be_part = not spellings.any(name => is_whole_name(name, entry))
-  spellings.map(name => if can_be_part or is_whole_name(name, entry) or is_as_short(name, entry) {
-    fit(name, entry, marked)
-  } else {
-    none
+  can_be_part = not spellings.any(name => is_same_but_for_punctuation(name, entry))
+  spellings.map(name => {
+    is_candidate =
+      can_be_part or is_same_but_for_punctuation(name, entry) or adds_no_word_or_symbol(name, entry)
+    if is_candidate { fit_of(name, entry) } else { none }
   })
 }
 
-// Whether they differ only in the punctuation that `bare` drops, or in a space that stands for it.
-fn is_whole_name(name: Spelling, entry: Spelling) -> Bool {
+// Whether they differ only in the punctuation that `bare` drops, or in a space that stands for it,
+// as "wifi" and "wi fi" do from Wi-Fi.
+fn is_same_but_for_punctuation(name: Spelling, entry: Spelling) -> Bool {
   name.bare == entry.bare
-    or (name.bare.replace(" ", "") == entry.bare.replace(" ", "") and has_same_words(name, entry))
+    or (name.bare.replace(" ", "") == entry.bare.replace(" ", "") and adds_no_word(name, entry))
 }
 
-// A symbol that stands alone isn't a word, but it does make a name longer.
-fn is_as_short(name: Spelling, entry: Spelling) -> Bool {
-  name.bare.count(" ") <= entry.bare.count(" ") and has_same_words(name, entry)
-}
-
-fn has_same_words(name: Spelling, entry: Spelling) -> Bool {
+// Whether the name has exactly the entry's words, as both (Stop) and Stop 🔴 do for "stop".
+fn adds_no_word(name: Spelling, entry: Spelling) -> Bool {
   fewest_left_out(name.words, entry.words, allows_slips: false) == 0
 }
 
-// `marked` is the words that have punctuation or a symbol, just as they were typed.
-fn fit(name: Spelling, entry: Spelling, marked: [Str]) -> Fit? {
-  // Punctuation that splits a whole name into other words, as in "usa" for U.S.A., counts as a
-  // slip.
-  with_slips = if is_whole_name(name, entry) {
-    0
-  } else {
-    try fewest_left_out(name.words, entry.words, allows_slips: true)
+// This rules out Stop 🔴 as well, since a symbol that stands alone makes a name longer.
+fn adds_no_word_or_symbol(name: Spelling, entry: Spelling) -> Bool {
+  name.bare.count(" ") <= entry.bare.count(" ") and adds_no_word(name, entry)
+}
+
+fn fit_of(name: Spelling, entry: Spelling) -> Fit? {
+  if is_split_differently(name, entry) {
+    return Fit {
+      is_inexact: true,
+      has_stray_marks: has_stray_marks(name, entry),
+      is_partial: false,
+    }
   }
 
+  with_slips = try fewest_left_out(name.words, entry.words, allows_slips: true)
   exactly = fewest_left_out(name.words, entry.words, allows_slips: false)
   Fit {
-    has_typos: exactly is none,
-    has_stray_marks: marked.any(word => not name.key.contains(word)),
+    is_inexact: exactly is none,
+    has_stray_marks: has_stray_marks(name, entry),
     is_partial: (exactly else with_slips) > 0,
   }
+}
+
+// Whether the entry is all of the name, but its punctuation gives it other words, as with "usa" for
+// U.S.A.
+fn is_split_differently(name: Spelling, entry: Spelling) -> Bool {
+  is_same_but_for_punctuation(name, entry)
+    and fewest_left_out(name.words, entry.words, allows_slips: false) is none
+}
+
+fn has_stray_marks(name: Spelling, entry: Spelling) -> Bool {
+  entry.marked_words().any(word => not name.key.contains(word))
 }
 
 // How few of the name's words can be left out to give those that were typed, in order. A typed word
@@ -101,18 +117,17 @@ fn stands_for(attempt: Str, parts: [Word], allows_slips: Bool) -> Bool {
 
   // XVII is no more a slip for XVI's than it is for XVI.
   allows_slips
-    and is_typo(word, attempt)
+    and is_slip(word, attempt)
     and not parts.any(part => could_be_another_number(part.text, attempt))
 }
 
 // One slip in a shorter word is too likely to be another word, as with "on" and "in".
-const min_letters_for_typo = 4
+const min_letters_for_slip = 4
 
-// Whether one letter is wrong, missing or extra, or two neighbors are swapped. Numbers have to be
-// exact.
-fn is_typo(word: Str, attempt: Str) -> Bool {
+// Whether `attempt` is `word` with one slip that's forgiven. Numbers have to be exact.
+fn is_slip(word: Str, attempt: Str) -> Bool {
   (right, typed) = (word.char_list(), attempt.char_list())
-  if right.size < min_letters_for_typo or could_be_another_number(word, attempt) { return false }
+  if right.size < min_letters_for_slip or could_be_another_number(word, attempt) { return false }
 
   start = shared_start(right, typed)
   end = shared_start(right[start..].reversed(), typed[start..].reversed())

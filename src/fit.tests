@@ -27,6 +27,6 @@ test "exactly the words that are one slip away are forgiven" {
   letters = each("abé", "ivc", "xl1")
   attempts = spellings(letters, each(2..7))
   for word in spellings(letters, 3) + spellings(letters, 4) {
-    for attempt in attempts { expect is_typo(word, attempt) == is_one_slip(word, attempt) }
+    for attempt in attempts { expect is_slip(word, attempt) == is_one_slip(word, attempt) }
   }
 }

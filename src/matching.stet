@@ -5,7 +5,7 @@ import ./precedence { Item }
 
 pub type Match = one(Item) | several | nothing
 
-// Takes the item whose whole name was typed, or else the one with the best `Fit` of those that
+// Takes the item whose name was typed in full, or else the one with the best `Fit` of those that
 // weren't `said`. If there's no such one, the whole list gives the answer, which says why not.
 pub fn find(names: [Text], typed: Str, said: [Item] = []) -> Match {
   claim if result is :one(item) { item < names.size }

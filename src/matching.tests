@@ -100,16 +100,16 @@ fn find_plainly(names: [Text], typed: Str) -> Match {
   if names.find_where(name => name == typed) is some(item) { return :one(item) }
   typed_words = plain_words(typed)
   marked = typed.words().filter(word => word.chars.any(char => "+#-'’.,!".contains("{char}")))
-  is_whole = names.map(name => is_plainly_whole(name, typed))
+  is_same = names.map(name => is_plainly_same(name, typed))
   for step in 0..8 {
     (allows_slips, needs_marks, needs_all) = (step >= 4, step % 4 < 2, step % 2 == 0)
     var found = List<Item>()
     for item, name in names {
-      if is_whole.has(true) and not is_whole[item] { continue }
+      if is_same.has(true) and not is_same[item] { continue }
       if needs_marks and marked.any(word => not name.contains(word)) { continue }
       ways = readings(name).filter(way => not needs_all or way.size == typed_words.size)
       if ways.any(way => can_give(way, typed_words, allows_slips))
-          or (is_whole[item] and allows_slips) {
+          or (is_same[item] and allows_slips) {
         found.push(item)
       }
     }
@@ -140,7 +140,8 @@ fn readings(name: Str) -> List<List<Text>> {
   ways.map(way => plain_words(way))
 }
 
-fn is_plainly_whole(name: Str, typed: Str) -> Bool {
+// Whether they're the same but for punctuation.
+fn is_plainly_same(name: Str, typed: Str) -> Bool {
   replace_marks(name, "") == replace_marks(typed, "") or readings(name).has(plain_words(typed))
 }
 
@@ -183,14 +184,14 @@ test "the full name of an item that was said isn't taken for one that's left" {
   expect find(["Green", "Dark green"], "gren", said: [0]) == :one(1)
 }
 
-// The rules in NOTES.md for an entry: it's matched against a list that has just the rest.
+// The same pages' rules for an entry: it's matched against a list that has just the rest.
 fn find_entry_plainly(names: [Text], typed: Str, said: [Item]) -> Match {
   in_whole = find_plainly(names, typed)
   if said.any(item => names[item] == typed) { return in_whole }
   rest = all_items(names.size).filter(item => not said.has(item))
   :one(at) = find_plainly(rest.map(item => names[item]), typed) else return in_whole
-  is_whole = names.map(name => is_plainly_whole(name, typed))
-  if is_whole.has(true) and not is_whole[rest[at]] { return in_whole }
+  is_same = names.map(name => is_plainly_same(name, typed))
+  if is_same.has(true) and not is_same[rest[at]] { return in_whole }
   exact = names.map(name => readings(name).any(way => can_give(way, plain_words(typed), false)))
   if not exact[rest[at]] and said.any(item => exact[item]) { in_whole } else { :one(rest[at]) }
 }
@@ -235,9 +236,9 @@ test "any punctuation or symbol tells a word from the same word without it" {
         expect find(["{plain} first", "{marked} again"], marked) == :one(1)
 
         // But some don't tell it from a whole name.
-        is_whole = ".,;:!?\"'‘’‚\u{201b}“”„\u{201f}«»‹›".contains(key("{mark}"))
+        is_same = ".,;:!?\"'‘’‚\u{201b}“”„\u{201f}«»‹›".contains(key("{mark}"))
           and not [".5", "1.5", "1,5", "1:5"].has(marked)
-        expect find([plain, "{marked} again"], marked) == :one(if is_whole { 0 } else { 1 })
+        expect find([plain, "{marked} again"], marked) == :one(if is_same { 0 } else { 1 })
       }
     }
   }
