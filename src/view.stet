@@ -4,12 +4,13 @@ import extra/tui { Run, Style }
 import ./app { App }
 import ./course { Course }
 import ./deck { Deck }
-import ./drill { Drill, Question, Verdict }
+import ./drill_view { show_drill }
 import ./grade { Fault, Grade }
 import ./layout { Room }
 import ./lineup { Lineup, Row }
 import ./precedence { Item }
 import ./round { Round }
+import ./widgets { good, heading, muted, offer_another_try, offer_short_round, prompt, warning }
 
 // The time between two frames of the animation.
 pub const tick = 70ms
@@ -21,14 +22,8 @@ const min_rows_for_gaps = 17
 const min_rows_for_neighbors = 10
 
 const side_padding = 2
-const chain_indent = 4
 
 const not_saved = "Progress isn't being saved"
-
-const heading = Style { bold: true }
-const muted = Style { dim: true }
-const good = Style { color: :green, bold: true }
-const warning = Style { color: :yellow, bold: true }
 
 // This runs several times for each key or timer, so the state changes only inside handlers.
 pub fn show(edit app: App) {
@@ -147,33 +142,6 @@ fn show_neighbors(deck: Deck, round: Round) {
   )
 }
 
-fn complaint(app: App) -> Text {
-  match app.refusal {
-    none => ""
-    some(:unknown) => "That isn't on this list."
-    some(:ambiguous) => "That fits more than one item. Type more of its name."
-    some(:outside_round) => "That's outside this round."
-    some(:repeated(item)) => "You've already said {app.deck().names[item]}."
-    some(:not_required(question)) =>
-      "That can go there, but name one that has to come {side(app.deck().value, question)}."
-  }
-}
-
-// Returns true when Enter is pressed.
-fn prompt(edit app: App, refusal_rows: Int) -> Bool {
-  var is_entered = false
-  ui.column(() => {
-    paragraph(complaint(app), refusal_rows, warning)
-    ui.row(gap: 1, () => {
-      ui.label(">", style: heading)
-      is_entered =
-        ui.text_input("item", edit app.typed, placeholder: "a name, or a word of it, and Enter")
-    })
-  })
-
-  is_entered
-}
-
 fn show_review(edit app: App, grade: Grade, lineup: Lineup) {
   deck = app.deck()
   ui.text(summary(grade), style: if grade.is_perfect() { good } else { heading })
@@ -246,174 +214,6 @@ fn explain(deck: Deck, fault: Fault) -> Text {
     :early(other) => "belongs after {deck.names[other]}"
     :late(other) => "belongs before {deck.names[other]}"
     :forgotten => "left out"
-  }
-}
-
-fn offer_another_try(edit app: App) {
-  if ui.is_pressed(:enter, help: "say them again") { app.recite() }
-  offer_short_round(edit app)
-}
-
-fn offer_short_round(edit app: App) {
-  if not app.course().weak.is_empty() and ui.is_pressed(:char('w'), help: "weak") {
-    app.start_short_round()
-  }
-}
-
-fn show_drill(edit app: App, drill: Drill, edit room: Room) {
-  count = "{drill.total - drill.waiting.size} of {drill.total} answered"
-
-  // A miss gets the screen to itself, so that its answer is gone when the question comes back.
-  if drill.last_verdict is some(verdict) and not verdict.is_right {
-    return show_miss(edit app, verdict, count, edit room)
-  }
-
-  last_praise = drill.last_verdict.map(verdict => praise(app.deck().value, verdict)) else ""
-  if drill.waiting.first() is some(card) {
-    return show_question(edit app, card.question, count, last_praise, edit room)
-  }
-
-  closing = if drill.total == 0 {
-    "What you left out can go anywhere, so there's nothing to ask."
-  } else {
-    "That's all of them. Now try the whole list again."
-  }
-
-  ui.label(count, style: muted)
-  ui.text(closing, style: heading)
-  ui.spacer()
-  if not last_praise.is_empty() { ui.text(last_praise, style: good) }
-  offer_another_try(edit app)
-}
-
-fn show_question(edit app: App, question: Question, count: Str, last_praise: Str, edit room: Room) {
-  deck = app.deck()
-  refusal_rows = room.rows_for(complaint(app))
-
-  // Two rows of a refusal say what's wanted. Any more only repeat the question's name.
-  name_width = room.name_width(
-    room.shared_by(2) - 1 - min(refusal_rows, 2),
-    width => wording(deck.value, question, width, room.columns).size,
-  )
-  asked = wording(deck.value, question, name_width, room.columns)
-  chained = chain(deck.value, question, "?", room.columns)
-
-  // What matters most gets its rows first.
-  room.allot(asked.size)
-  prompt_rows = room.allot(1 + refusal_rows)
-  count_rows = room.allot(1)
-  praise_rows = room.allot(room.rows_for(last_praise))
-  has_chain = room.allot(chained.size) == chained.size
-
-  paragraph(count, count_rows, muted)
-  ui.column(height: :fill, gap: room.gap, () => {
-    show_rows(asked)
-    if has_chain { show_rows(chained, chain_indent) }
-  })
-
-  paragraph(last_praise, praise_rows, good)
-
-  // A row that's to spare is kept for a refusal, so that nothing moves when one comes.
-  if prompt(edit app, max(prompt_rows - 1, room.allot(1))) { app.submit_answer() }
-  if ui.is_pressed(:tab, help: "show me") { app.give_up() }
-}
-
-fn show_miss(edit app: App, verdict: Verdict, count: Str, edit room: Room) {
-  deck = app.deck()
-  (question, answer) = (verdict.card.question, deck.names[verdict.card.answer])
-  correction = if verdict.given is some(item) { "Not {deck.names[item]}. " } else { "" }
-  note = "{correction}This one will come back."
-  name_width = room.name_width(room.shared_by(3) - 1, width => {
-    wording(deck.value, question, width, room.columns).size
-      + labeled(answer, width, room.columns).size
-  })
-
-  asked = wording(deck.value, question, name_width, room.columns)
-
-  // The answer is shown in its chain only if that costs nothing else its rows.
-  chained = chain(deck.value, question, answer, room.columns)
-  has_chain = 1 + asked.size + chained.size + room.rows_for(note) <= room.shared_by(4)
-  answered = if has_chain { chained } else { labeled(answer, name_width, room.columns) }
-
-  room.allot(asked.size)
-  room.allot(answered.size)
-  note_rows = room.allot(room.rows_for(note))
-  count_rows = room.allot(1)
-
-  paragraph(count, count_rows, muted)
-  show_rows(asked)
-  show_rows(answered, if has_chain { chain_indent } else { 0 })
-  paragraph(note, note_rows)
-  if ui.is_pressed(:enter, help: "go on") { app.dismiss_verdict() }
-}
-
-fn praise(deck: Deck, verdict: Verdict) -> Text {
-  expected = deck.names[verdict.card.answer]
-  if verdict.given == verdict.card.answer {
-    "Right: {expected}."
-  } else {
-    "Right. {expected} can go there too."
-  }
-}
-
-fn wording(deck: Deck, question: Question, name_width: Size, columns: Size) -> List<List<Run>> {
-  phrases: List<Text> = match question {
-    :before(item) => ["What comes just before", "{tui.truncate(deck.names[item], name_width)}?"]
-    :after(item) => ["What comes just after", "{tui.truncate(deck.names[item], name_width)}?"]
-    :between(first, last) => [
-      "What comes directly between",
-      tui.truncate(deck.names[first], name_width),
-      "and",
-      "{tui.truncate(deck.names[last], name_width)}?",
-    ]
-  }
-
-  layout.flow(phrases.map(text => Run { text, style: heading }), columns)
-}
-
-// The question again, with `blank` in the answer's place.
-fn chain(deck: Deck, question: Question, blank: Str, columns: Size) -> List<List<Run>> {
-  (answer, arrow) = (Run { text: blank, style: warning }, Run { text: "→" })
-  phrases: List<Run> = match question {
-    :before(item) => [answer, arrow, Run { text: deck.names[item] }]
-    :after(item) => [Run { text: deck.names[item] }, arrow, answer]
-    :between(first, last) => [
-      Run { text: deck.names[first] },
-      arrow,
-      answer,
-      arrow,
-      Run { text: deck.names[last] },
-    ]
-  }
-
-  layout.flow(phrases, max(columns - 2 * chain_indent, 0))
-}
-
-fn labeled(answer: Str, name_width: Size, columns: Size) -> List<List<Run>> {
-  name = Run { text: tui.truncate(answer, name_width), style: warning }
-  layout.flow([Run { text: "Answer:" }, name], columns)
-}
-
-fn side(deck: Deck, question: Question) -> Text {
-  match question {
-    :before(item) => "before {deck.names[item]}"
-    :after(item) => "after {deck.names[item]}"
-    :between(first, last) => "between {deck.names[first]} and {deck.names[last]}"
-  }
-}
-
-fn show_rows(rows: [List<Run>], indent: Size = 0) {
-  ui.column(padding: (indent, 0), () => {
-    for row in rows { ui.styled_text(row, wraps: false) }
-  })
-}
-
-// Shows as much of `text` as fits in `rows`. One row is cut at its edge, and not at a space.
-fn paragraph(text: Str, rows: Int, style: Style = Style {}) {
-  if rows == 1 {
-    ui.label(text, style: style)
-  } else if rows > 1 {
-    ui.column(height: :at_most(rows), () => ui.text(text, style: style))
   }
 }
 
