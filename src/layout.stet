@@ -4,15 +4,23 @@ import extra/tui { Run }
 // A name this wide is never cut. Three of them fit on a screen of 40 by 8.
 const min_name_width = 25
 
-// The inside of a panel. `free` is the most rows that one more paragraph could have.
-pub type Room { pub readonly columns: Size, pub readonly free: Size, pub readonly gap: Size }
+// Styled text that has been wrapped, with one line for each row that it takes.
+pub type Lines = List<List<Run>>
+
+// The inside of a panel, which has `gap` blank rows between paragraphs. `free` is the most rows
+// that one more paragraph could have.
+pub type Room { pub readonly columns: Size, free: Size, pub readonly gap: Size }
 
 pub fn Room.new(columns: Int, rows: Int, gap: Size) -> Room {
   Room { columns: max(columns, 0), free: max(rows, 0), gap }
 }
 
-// The rows that this many more paragraphs could have between them.
-pub fn Room.shared_by(self, paragraphs: Int) -> Int { @free - (paragraphs - 1) * @gap }
+// Whether paragraphs of these heights would all fit.
+pub fn Room.holds(self, heights: [Size]) -> Bool { @rows_left_by(heights) >= 0 }
+
+fn Room.rows_left_by(self, heights: [Size]) -> Int {
+  @free - heights.sum() - (heights.size - 1) * @gap
+}
 
 // Returns how many of the rows that a paragraph wants it gets.
 pub fn Room.allot(edit self, wanted: Size) -> ignorable Size {
@@ -26,7 +34,7 @@ pub fn Room.rows_for(self, text: Str) -> Size {
 }
 
 // Puts the phrases in rows, with spaces between them. Only one that's wider than a row is split.
-pub fn flow(phrases: [Run], columns: Size) -> List<List<Run>> {
+pub fn flow(phrases: [Run], columns: Size) -> Lines {
   var rows = List<List<Run>>()
   for phrase in phrases {
     if rows.last() is some(row) and tui.row_width(row) + tui.display_width(phrase.text) < columns {
@@ -40,14 +48,16 @@ pub fn flow(phrases: [Run], columns: Size) -> List<List<Run>> {
   rows
 }
 
-// How wide names can be in a text that should take at most `rows`, or else no more than it has to.
-// `rows_at` gives the text's rows if its names are cut to a width.
-pub fn Room.name_width(self, rows: Int, rows_at: fn(Size) -> Int) -> Size {
-  allowed = max(rows, rows_at(min_name_width))
+// How wide names can be in some paragraphs, if another needs `reserved_rows`. If there's too little
+// room, they take no more rows than they have to. `heights_at` gives each one's height when its
+// names are cut to a width.
+pub fn Room.name_width(self, reserved_rows: Size, heights_at: fn(Size) -> List<Size>) -> Size {
+  shortest = heights_at(min_name_width)
+  allowed = shortest.sum() + max(@rows_left_by(shortest + [reserved_rows]), 0)
   var low: Size = min_name_width, high = allowed * @columns
   while low < high {
     middle = (low + high + 1) / 2
-    if rows_at(middle) <= allowed { low = middle } else { high = middle - 1 }
+    if heights_at(middle).sum() <= allowed { low = middle } else { high = middle - 1 }
   }
 
   low

@@ -36,8 +36,8 @@ pub fn show(edit app: App) {
       :recite(round, entries) => show_recital(edit app, round, entries, rows)
       :review(grade, lineup) => show_review(edit app, grade, lineup)
       :drill(drill) => {
-        var room = Room(columns - 2 * (1 + side_padding), rows - 2 * (1 + gap), gap)
-        show_drill(edit app, drill, edit room)
+        room = Room(columns - 2 * (1 + side_padding), rows - 2 * (1 + gap), gap)
+        show_drill(edit app, drill, room)
       }
     })
   })

@@ -10,6 +10,9 @@ pub const muted = Style { dim: true }
 pub const good = Style { color: :green, bold: true }
 pub const warning = Style { color: :yellow, bold: true }
 
+// What the prompt takes, apart from a refusal.
+pub const input_rows = 1
+
 // Shows as much of `text` as fits in `rows`. One row is cut at its edge, and not at a space.
 pub fn paragraph(text: Str, rows: Int, style: Style = Style {}) {
   if rows == 1 {
