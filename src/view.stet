@@ -10,7 +10,9 @@ import ./layout { Room }
 import ./lineup { Lineup, Row }
 import ./precedence { Item }
 import ./round { Round }
-import ./widgets { good, heading, muted, offer_another_try, offer_short_round, prompt, warning }
+import ./widgets {
+  good, heading, input_rows, muted, offer_another_try, offer_short_round, prompt, warning,
+}
 
 // The time between two frames of the animation.
 pub const tick = 70ms
@@ -18,9 +20,11 @@ pub const tick = 70ms
 // A shorter panel does without its blank rows.
 const min_rows_for_gaps = 17
 
-// On a shorter screen, a short round has to make room for its neighbors.
-const min_rows_for_neighbors = 10
+// A short round is cramped if its neighbors leave fewer rows than this for the entries.
+const min_entry_rows = 3
 
+const heading_rows = 1
+const border = 1
 const side_padding = 2
 
 const not_saved = "Progress isn't being saved"
@@ -30,15 +34,13 @@ pub fn show(edit app: App) {
   title = if app.screen is :menu { "Say Them in Order" } else { app.deck().title }
   ui.with_size((columns, rows) => {
     gap = if rows < min_rows_for_gaps { 0 } else { 1 }
+    room = Room(columns - 2 * (border + side_padding), rows - 2 * (border + gap), gap)
     ui.panel(title, height: :fill, gap: gap, padding: (side_padding, gap), () => match app.screen {
       :menu => show_menu(edit app)
       :study(order) => show_study(edit app, order)
-      :recite(round, entries) => show_recital(edit app, round, entries, rows)
+      :recite(round, entries) => show_recital(edit app, round, entries, room)
       :review(grade, lineup) => show_review(edit app, grade, lineup)
-      :drill(drill) => {
-        room = Room(columns - 2 * (1 + side_padding), rows - 2 * (1 + gap), gap)
-        show_drill(edit app, drill, room)
-      }
+      :drill(drill) => show_drill(edit app, drill, room)
     })
   })
 
@@ -105,41 +107,60 @@ fn requirements_note(deck: Deck, item: Item) -> Text {
   if earlier.is_empty() { "" } else { "(after {earlier.join(", ")})" }
 }
 
-fn show_recital(edit app: App, round: Round, entries: [Item], rows: Int) {
+fn show_recital(edit app: App, round: Round, entries: [Item], room: Room) {
   deck = app.deck()
+  plan = plan_recital(room, deck.value, round, app.refusal is not none)
   ui.column(() => {
     ui.label("Say them in order: item {entries.size + 1} of {round.asked.size}", style: heading)
-    if round.is_short { show_neighbors(deck.value, round) }
+    for note in plan.neighbors { ui.label(note) }
   })
 
-  // When it's cramped, the latest entry and a refusal take turns in one row.
-  is_cramped = round.is_short and rows < min_rows_for_neighbors
-  if not is_cramped or app.refusal is none {
+  if plan.has_entries {
     ui.scroll_list("entries", entries.size, follows_end: true, takes_focus: false, at => {
       numbered(at, round.asked.size, deck.names[entries[at]])
     })
   }
 
-  // The longer help takes two rows of a narrow screen.
-  (up_help, tab_help) = if is_cramped {
-    ("take back", "stop")
-  } else {
+  (up_help, tab_help) = if plan.has_long_help {
     ("take one back", "that's all I know")
+  } else {
+    ("take back", "stop")
   }
 
-  refusal_rows = if is_cramped and app.refusal is none { 0 } else { 1 }
-  if prompt(edit app, refusal_rows) { app.add_entry() }
+  if prompt(edit app, plan.refusal_rows) { app.add_entry() }
   if ui.is_pressed(:up, help: up_help) { app.take_back() }
   if ui.is_pressed(:tab, help: tab_help) { app.stop_early() }
 }
 
-fn show_neighbors(deck: Deck, round: Round) {
-  ui.label(
-    round.before.last().map(item => "They follow {deck.names[item]}.") else "They start the list."
-  )
-  ui.label(
-    round.after.first().map(item => "Then comes {deck.names[item]}.") else "They end the list."
-  )
+// The defaults are for a screen that isn't cramped.
+data RecitalPlan {
+  neighbors: List<Text> = [],
+  has_entries: Bool = true,
+  refusal_rows: Size = 1,
+  has_long_help: Bool = true,
+}
+
+fn plan_recital(room: Room, deck: Deck, round: Round, is_refused: Bool) -> RecitalPlan {
+  if not round.is_short { return RecitalPlan {} }
+  roomy = RecitalPlan { neighbors: neighbor_notes(deck, round) }
+  top_rows = heading_rows + roomy.neighbors.size
+  if room.holds([top_rows, min_entry_rows, roomy.refusal_rows + input_rows]) { return roomy }
+
+  // The latest entry and a refusal take turns in one row. The longer help would take two rows of a
+  // narrow screen.
+  RecitalPlan {
+    ..roomy,
+    has_entries: not is_refused,
+    refusal_rows: if is_refused { 1 } else { 0 },
+    has_long_help: false,
+  }
+}
+
+fn neighbor_notes(deck: Deck, round: Round) -> List<Text> {
+  [
+    round.before.last().map(item => "They follow {deck.names[item]}.") else "They start the list.",
+    round.after.first().map(item => "Then comes {deck.names[item]}.") else "They end the list.",
+  ]
 }
 
 fn show_review(edit app: App, grade: Grade, lineup: Lineup) {
