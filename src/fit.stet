@@ -17,6 +17,23 @@ pub fn is_exact(found: Fit?) -> Bool { found is some(Fit { is_inexact: false, ..
 
 fn spell(name: Str) -> Spelling { Spelling(key(name)) }
 
+// `marked` is its words that have punctuation or a symbol, just as they were typed. A name has no
+// use for those, and every name is spelled again at each Enter, so they aren't part of a Spelling.
+data Entry { spelling: Spelling, marked: List<Text> }
+
+fn Entry.new(typed: Str) -> Entry {
+  claim identical(result.spelling, spell(typed))
+
+  spelled = spell(typed)
+  marked =
+    unicode.words(spelled.key).filter(word => word.chars.any(unicode.is_punctuation_or_symbol))
+  Entry { marked: marked.map(word => "{word}"), spelling: spelled }
+}
+
+fn Entry.has_marks_not_in(self, name: Spelling) -> Bool {
+  @marked.any(word => not name.key.contains(word))
+}
+
 // If the entry is some item's name but for punctuation, the name of `item` has no more to it.
 pub spec fn is_not_longer(names: [Text], typed: Str, item: Int) -> Bool {
   not names.any(name => is_same_but_for_punctuation(spell(name), spell(typed)))
@@ -29,15 +46,39 @@ pub fn fits_of(names: [Text], typed: Str) -> List<Fit?> {
   claim result.size == names.size
   claim every item, found in result { found is none or is_not_longer(names, typed, item) }
 
-  entry = spell(typed)
-  if entry.words.is_empty() { return List.filled(names.size, none) }
+  entry = Entry(typed)
+  if entry.spelling.words.is_empty() { return List.filled(names.size, none) }
   spellings = names.map(name => spell(name))
-  can_be_part = not spellings.any(name => is_same_but_for_punctuation(name, entry))
-  spellings.map(name => {
-    is_candidate =
-      can_be_part or is_same_but_for_punctuation(name, entry) or adds_no_word_or_symbol(name, entry)
-    if is_candidate { fit_of(name, entry) } else { none }
-  })
+  if spellings.any(name => is_same_but_for_punctuation(name, entry.spelling)) {
+    spellings.map(name => fit_unless_longer(name, entry))
+  } else {
+    spellings.map(name => fit_by_words(name, entry))
+  }
+}
+
+fn fit_unless_longer(name: Spelling, entry: Entry) -> Fit? {
+  claim result is none
+    or is_same_but_for_punctuation(name, entry.spelling)
+    or adds_no_word_or_symbol(name, entry.spelling)
+
+  if is_split_differently(name, entry.spelling) {
+    Fit { is_inexact: true, has_stray_marks: entry.has_marks_not_in(name), is_partial: false }
+  } else if is_same_but_for_punctuation(name, entry.spelling)
+      or adds_no_word_or_symbol(name, entry.spelling) {
+    fit_by_words(name, entry)
+  } else {
+    none
+  }
+}
+
+fn fit_by_words(name: Spelling, entry: Entry) -> Fit? {
+  with_slips = try fewest_left_out(name.words, entry.spelling.words, allows_slips: true)
+  exactly = fewest_left_out(name.words, entry.spelling.words, allows_slips: false)
+  Fit {
+    is_inexact: exactly is none,
+    has_stray_marks: entry.has_marks_not_in(name),
+    is_partial: (exactly else with_slips) > 0,
+  }
 }
 
 // Whether they differ only in the punctuation that `bare` drops, or in a space that stands for it,
@@ -57,33 +98,11 @@ fn adds_no_word_or_symbol(name: Spelling, entry: Spelling) -> Bool {
   name.bare.count(" ") <= entry.bare.count(" ") and adds_no_word(name, entry)
 }
 
-fn fit_of(name: Spelling, entry: Spelling) -> Fit? {
-  if is_split_differently(name, entry) {
-    return Fit {
-      is_inexact: true,
-      has_stray_marks: has_stray_marks(name, entry),
-      is_partial: false,
-    }
-  }
-
-  with_slips = try fewest_left_out(name.words, entry.words, allows_slips: true)
-  exactly = fewest_left_out(name.words, entry.words, allows_slips: false)
-  Fit {
-    is_inexact: exactly is none,
-    has_stray_marks: has_stray_marks(name, entry),
-    is_partial: (exactly else with_slips) > 0,
-  }
-}
-
 // Whether the entry is all of the name, but its punctuation gives it other words, as with "usa" for
 // U.S.A.
 fn is_split_differently(name: Spelling, entry: Spelling) -> Bool {
   is_same_but_for_punctuation(name, entry)
     and fewest_left_out(name.words, entry.words, allows_slips: false) is none
-}
-
-fn has_stray_marks(name: Spelling, entry: Spelling) -> Bool {
-  entry.marked_words().any(word => not name.key.contains(word))
 }
 
 // How few of the name's words can be left out to give those that were typed, in order. A typed word

@@ -12,11 +12,6 @@ pub fn Spelling.new(take key: Text) -> Spelling {
   Spelling { words: words(chars), bare: bare(chars), key }
 }
 
-// The pieces between its spaces that have punctuation or a symbol, with those marks still in them.
-pub fn Spelling.marked_words(self) -> List<Str> {
-  unicode.words(@key).filter(word => word.chars.any(unicode.is_punctuation_or_symbol))
-}
-
 // A sign, as in C# or -5, counts as a word. Other marks only separate words, unless they're in a
 // number.
 fn words(chars: [Char]) -> List<Word> {
