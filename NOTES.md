@@ -21,7 +21,7 @@
 These are the ones that neither SPEC.md nor README.md gives.
 
 ### Matching
-- An entry or an answer that's refused isn't a mistake, and what was typed stays, as does any question. It has one message if it's unknown, and others if it fits several items, was already said, is outside the round or merely can go there.
+- An answer that's unknown or fits several items is refused, and isn't a miss. Each kind of refusal has its own message, and leaves what was typed, and any question, as they were.
 - If an entry isn't matched to an item that I haven't said, the refusal is the one that the whole list gives. So with Green said, "gren" gets "You've already said Green.", although it fits both Dark green and Light green.
 - Words have to be typed in the name's order.
 - A slip is forgiven only in a word of four or more letters. That includes one whose hyphens or apostrophes I left out, unless the slip would turn one of its parts into another Roman numeral, as "xvii" would for XVI's. A longer dash isn't a hyphen.
@@ -31,15 +31,16 @@ These are the ones that neither SPEC.md nor README.md gives.
 - A name is longer than an entry if it has another word, or a symbol that stands alone. So once Stop! is said, "stop" can still enter (Stop).
 
 ### Grades and short rounds
-- An attempt is graded as soon as its last item is entered.
+- When I stop early, what's still typed counts as an entry. If that's refused, the attempt goes on.
 - If several sets of entries are equally small, as when two neighbors are swapped, the tie blames the item that came too early.
 - Items that are left out are counted apart from the misplaced ones, and are drilled too. Requirements carry through them: with A before B before C, saying just C and A has one misplaced.
 - "Belongs after" and "belongs before" name the farthest entry that stays and that the item has to pass.
+- The study screen doesn't offer `w`.
 - A short round of a whole list says both that it starts the list and that it ends it. A round's rows are numbered from 1.
 
 ### Questions
 - A question that's missed or given up comes back after the others, until it's answered.
-- "Directly between" asks for the only item between the two, in some valid order.
+- "Directly between" asks for the only item between the two, in some valid order. It's always asked if an item that went wrong has to be between its two neighbors in the corrected order.
 - There are no questions about an item that has no requirements.
 - When a question is short of rows, its chain goes first, then the last "Right", then the count, and then the end of a long refusal. An answer that's given away with no room for its chain follows "Answer:".
 

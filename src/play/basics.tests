@@ -1,8 +1,30 @@
 // The menu, studying a list, saying it, and the review.
 import system { FakeDisk }
-import ./player { Player, escape, neptune_first, to_shop, up }
+import ./player { Player, escape, neptune_first, panel_lines, to_shop, up }
 
 with Fs, Disk, FileInfo, FileControl = FakeDisk.new()
+
+test "the first try in README.md runs as shown" {
+  var player = Player.saying("Boil the water -> Add the leaves -> Pour -> Drink")
+  player.press("drink\rboil\rleaves\rpour\r")
+  expect panel_lines(player.wait(20)) == [
+    "3 in order, 1 misplaced",
+    "1        ↓ Drink  (belongs after Pour)",
+    "2  │ Boil the water",
+    "3  │ Add the leaves",
+    "4  │ Pour",
+  ]
+  player.press("\r")
+  player.wait(20)
+  expect panel_lines(player.press("\r")) == [
+    "0 of 2 answered",
+    "What comes just before Drink?",
+    "? → Drink",
+    "> a name, or a word of it, and Enter",
+  ]
+  expect player.press("pour\rdrink\r").contains("2 of 2 answered")
+  expect player.press(escape).contains("q quit")
+}
 
 test "the menu names the lists without giving their items away" {
   var player = Player()
