@@ -113,6 +113,7 @@ pub fn App.add_entry(edit self) {
     }
   }
 
+  // That holds because leaving out what was said only settles refusals.
   proof matching.said_only_settles_refusals(@deck().names, @typed, @said())
   item = @typed_item() else return
   :recite(round, entries) = edit @screen else return

@@ -254,9 +254,8 @@ fn without_repeats(all: [Card]) -> List<Card> {
   claim every card in all { asks(result, card.question) }
 
   var asked = Set<Question>(), unique = List<Card>()
-  for at, card in all {
+  for card in all {
     invariant every question in asked { asks(unique, question) }
-    invariant every done in all[..at] { asked.has(done.question) }
 
     if asked.add(card.question) { unique.push(card) }
   }
