@@ -63,7 +63,7 @@ test "what's typed and its refusal are in sight at every prompt, on any screen" 
   }
 }
 
-test "where there's room, the longest question is whole, and its answer is shown in the chain" (
+test "where there's room, the longest question and its answer are whole" (
   columns: Columns,
   rows: Rows,
   extra_words: ExtraWords,
@@ -75,7 +75,17 @@ test "where there's room, the longest question is whole, and its answer is shown
   screen = player.press("\rash\rcedar\relm\rfir\t{to_questions}ash\rcedar\r")
   question = "What comes directly between {steps[0]} and {steps[2]}?"
   expect shows(screen, question) and shows(player.expect_refusal("oak", unknown), question)
-  expect shows(player.press("elm\r"), "→ {steps[1]}")
+  missed = player.press("elm\r")
+  may_lack_chain = leaves > 25 and rows < 32
+  expect shows(missed, "→ {steps[1]}") or (may_lack_chain and shows(missed, "Answer: {steps[1]}"))
+}
+
+test "an answer is given away in its chain, until the names are too long for that" {
+  (leaves, lead) = each((25, "→"), (26, "Answer:"))
+  steps = trees.map(tree => tree + " leaf".repeat(leaves))
+  var player = Player.with_chain(steps, (80, 24))
+  screen = player.press("\rash\rcedar\relm\rfir\t{to_questions}ash\rcedar\relm\r")
+  expect shows(screen, "{lead} {steps[1]}")
 }
 
 test "a refused answer is told which side is wanted, and stays in sight, on any screen" (
